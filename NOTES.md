@@ -1,0 +1,23 @@
+# Notes
+
+## Open questions about the spec
+- **Which peer group is closest?** We take role to matter most, then team, then site. Once the role
+  has to be dropped, the hire is compared with people in other jobs, so expect more rare extras.
+- **What are "large enough", "probable" and "rare"?** By default 5 peers, at least 80% of them, and
+  at most 20% of them. With those, an oddity that only one veteran has is always rare.
+- **Do delivery times add up along prerequisites?** We assume so: an item's delivery starts when the
+  last of its prerequisites has arrived. If they're ordered side by side, we warn too often.
+- **Are they calendar days or working days, and from when?** Calendar days, from the day of the
+  check, since we take "pending" to mean that nothing has been ordered.
+- **What if a new hire is also among the current setups?** That setup may only be the request,
+  entered early, so it's left out altogether. Their request is checked as it's written.
+
+## Rules that must always hold
+1. Nothing is called an omission or a rare extra on the word of fewer peers than the minimum.
+2. A new hire is compared with the closest group that is large enough.
+3. A pending request is never evidence, for itself or for another request.
+4. Each finding says exactly how many peers have the item, and how many were compared.
+5. Every item that most peers have and the request lacks is reported, and so is every requested item
+   that few have. Nothing else is called an omission or a rare extra.
+6. An item that can't arrive by the first day is always reported, even if a prerequisite is the cause.
+7. A prerequisite that the request lacks is always reported.
