@@ -1,0 +1,43 @@
+// Gives a number to each name in the input, so that the rules never depend on how it was typed.
+import unicode
+
+// Two names of one kind are equal if they differ only in case or in the spaces around them.
+pub type Name = distinct Int
+
+// Each kind has its own names, so the team "Design" doesn't lend its spelling to the role "design".
+pub type NameKind = person | role | team | site | item
+
+pub type Names { numbers: Map<(NameKind, Text), Name> = Map(), spellings: List<Text> = [] }
+
+pub fn Names.new() -> Names { Names {} }
+
+// Returns none if the text is blank.
+pub fn Names.intern(edit self, kind: NameKind, typed: Str) -> Name? {
+  spelling = unicode.trim(typed)
+  if spelling.is_empty() { return none }
+
+  key = (kind, unicode.name_key(spelling))
+  if @numbers.get(key) is some(known) { return known }
+
+  name = Name(@spellings.size)
+  @numbers[key] = name
+  @spellings.push(spelling)
+  name
+}
+
+// Returns the name as it was first typed.
+pub fn Names.spelling(self, name: Name) -> Str { @spellings[Int(name)] }
+
+test "case and surrounding spaces don't matter, and the first spelling is kept" {
+  var names = Names()
+  first = names.intern(:item, " Écran ") else panic("it isn't blank")
+  expect names.intern(:item, "éCRAN\u{a0}") == first
+  expect names.intern(:item, "Ecran") != first
+  expect names.intern(:team, "Écran") != first
+  expect names.spelling(first) == "Écran"
+}
+
+test "blank text isn't a name" {
+  var names = Names()
+  expect names.intern(:team, each("", " \t")) is none
+}

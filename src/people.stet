@@ -1,0 +1,70 @@
+// Current setups and pending requests, and how they're read.
+import time
+import ./names { Name, Names }
+import ./sheet { Row }
+
+// A part that was left blank is none.
+pub data Profile { role: Name?, team: Name?, site: Name? }
+
+// What one person has, or has asked for.
+pub data Setup { person: Name, profile: Profile, items: Set<Name> }
+
+pub data Request { setup: Setup, first_day: time.Date }
+
+// Returns one setup for each person, in the file's order.
+pub fn read_setups(text: Str, edit names: Names) -> List<Setup> {
+  var setups = Map<Name, Setup>()
+  sheet.each_row(text, ["person", "role", "team", "site", "items"], row => {
+    setup = read_setup(row, edit names)
+    if edit setups.get(setup.person) is some(earlier) {
+      earlier.merge(setup, row)
+    } else {
+      setups[setup.person] = setup
+    }
+  })
+
+  setups.values()
+}
+
+// Returns one request for each person, in the file's order.
+pub fn read_requests(text: Str, edit names: Names) -> List<Request> {
+  var requests = Map<Name, Request>()
+  sheet.each_row(text, ["person", "role", "team", "site", "first_day", "items"], row => {
+    setup = read_setup(row, edit names)
+    first_day = time.Date.parse(row.cell("first_day"))
+      else fail row.mistake("first_day has to be a date, written like 2027-01-18")
+
+    if edit requests.get(setup.person) is some(earlier) {
+      if first_day != earlier.first_day {
+        fail row.mistake("{row.cell("person")} has another first day in an earlier row")
+      }
+
+      earlier.setup.merge(setup, row)
+    } else {
+      requests[setup.person] = Request { setup, first_day }
+    }
+  })
+
+  requests.values()
+}
+
+fn read_setup(row: Row, edit names: Names) -> Setup {
+  Setup {
+    person: row.required_name(edit names, :person),
+    profile: Profile {
+      role: row.name(edit names, :role),
+      team: row.name(edit names, :team),
+      site: row.name(edit names, :site),
+    },
+    items: row.items(edit names, "items"),
+  }
+}
+
+// Asset systems often export a row for each item, and that person still has to count only once.
+fn Setup.merge(edit self, later: Setup, row: Row) {
+  if later.profile != @profile {
+    fail row.mistake("{row.cell("person")} has another role, team or site in an earlier row")
+  }
+
+  @items.add_all(later.items)
+}

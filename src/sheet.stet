@@ -1,0 +1,56 @@
+// Reads the rows of a CSV file that a person keeps, and says where a mistake is.
+import csv
+import unicode
+import ./names { Name, NameKind, Names }
+
+pub data Mistake { line: Int, message: Text }
+
+// Separates the items that are listed in one cell.
+pub const item_separators = ascii_set(";\r\n")
+
+pub type Row { reader: read csv.Reader }
+
+// Calls `handle` for each row that isn't blank. The file may have other columns too, in any order.
+pub fn each_row(text: Str, columns: [Str], handle: fn(Row) fails Mistake) {
+  {
+    var reader = csv.named_reader(text, csv.guess_separator(text))
+    reader.rename_columns(heading => unicode.name_key(heading).replace(" ", "_"))
+    for column in columns {
+      if not reader.names.any(name => name == column) {
+        fail Mistake { line: 1, message: "there's no column \"{column}\"" }
+      }
+    }
+
+    while reader.next() {
+      if not reader.row.all(cell => unicode.trim(cell).is_empty()) { handle(Row { reader }) }
+    }
+  } catch csv.ParseError(e) {
+    fail Mistake { line: e.line, message: "{e.kind.message()}" }
+  }
+}
+
+pub fn Row.line(self) -> Int { @reader.line }
+
+pub fn Row.mistake(self, message: Str) -> Mistake { Mistake { line: @line(), message } }
+
+pub fn Row.cell(self, column: Str) -> Str {
+  unicode.trim(@reader.get(column) else panic("each_row was told of every column"))
+}
+
+// Returns the name in the column that's called after its kind, or none if the cell is blank.
+pub fn Row.name(self, edit names: Names, kind: NameKind) -> Name? {
+  names.intern(kind, @cell(kind.name))
+}
+
+pub fn Row.required_name(self, edit names: Names, kind: NameKind) -> Name {
+  @name(edit names, kind) else fail @mistake("the {kind.name} is blank")
+}
+
+pub fn Row.items(self, edit names: Names, column: Str) -> Set<Name> {
+  var items = Set<Name>()
+  for typed in @cell(column).split_in(item_separators) {
+    if names.intern(:item, typed) is some(item) { items.add(item) }
+  }
+
+  items
+}
