@@ -1,0 +1,121 @@
+// Chooses who a new hire is compared with, and counts what those people have.
+import ./names { Name }
+import ./people { Profile, Request, Setup }
+
+pub type MinPeers = Int where it >= 1
+
+// What a peer has to share with the new hire, from the closest group to the widest.
+pub table Scope  | same_role: Bool | same_team: Bool | same_site: Bool {
+  role_team_site | true            | true            | true
+  role_team      | true            | true            | false
+  role_site      | true            | false           | true
+  role           | true            | false           | false
+  team_site      | false           | true            | true
+  team           | false           | true            | false
+  site           | false           | false           | true
+  everyone       | false           | false           | false
+}
+
+// Two blanks don't match, since they say nothing about how alike two people are.
+fn is_shared(ours: Name?, theirs: Name?) -> Bool { ours is not none and ours == theirs }
+
+pub fn Scope.includes(self, hire: Profile, other: Profile) -> Bool {
+  (not @same_role or is_shared(hire.role, other.role))
+    and (not @same_team or is_shared(hire.team, other.team))
+    and (not @same_site or is_shared(hire.site, other.site))
+}
+
+// The only setups that count as evidence. Other modules can't add to them.
+pub type Colleagues { pub readonly setups: List<Setup> }
+
+pub spec fn is_pending(person: Name, requests: [Request]) -> Bool {
+  any request in requests { request.setup.person == person }
+}
+
+// Leaves out everyone with a pending request, whose setup may be that request entered early.
+pub fn Colleagues.new(take setups: List<Setup>, requests: [Request]) -> Colleagues {
+  claim every setup in result.setups { not is_pending(setup.person, requests) }
+  claim identical(
+    result.setups,
+    (old setups).filter(setup => not is_pending(setup.person, requests)),
+  )
+
+  pending = Set.of(requests.map(request => request.setup.person))
+  prove every person: Name { pending.has(person) == is_pending(person, requests) }
+  setups.retain(setup => not pending.has(setup.person))
+  Colleagues { setups }
+}
+
+pub spec fn group_size(setups: [Setup], scope: Scope, hire: Profile) -> Int {
+  setups.count(setup => scope.includes(hire, setup.profile))
+}
+
+pub spec fn holder_count(setups: [Setup], scope: Scope, hire: Profile, item: Name) -> Int {
+  setups.count(setup => scope.includes(hire, setup.profile) and setup.items.has(item))
+}
+
+pub fn Colleagues.count_in(self, scope: Scope, hire: Profile) -> Size {
+  claim result == group_size(@setups, scope, hire)
+
+  @setups.count(setup => scope.includes(hire, setup.profile))
+}
+
+// Returns none if even the whole company is too small.
+pub fn Colleagues.closest_scope(self, hire: Profile, min_peers: MinPeers) -> Scope? {
+  claim (result is none) == (@setups.size < min_peers)
+  claim if result is some(chosen) { group_size(@setups, chosen, hire) >= min_peers }
+  claim if result is some(chosen) {
+    every scope: Scope {
+      if Int(scope) < Int(chosen) { group_size(@setups, scope, hire) < min_peers }
+    }
+  }
+
+  for scope in Scope.all {
+    if @count_in(scope, hire) >= min_peers { return scope }
+  }
+
+  none
+}
+
+// How many people were compared, and how many of them have each item.
+pub data Tally { compared: Size = 0, holders: Map<Name, Size> = Map() }
+
+pub fn Tally.holders_of(self, item: Name) -> Size { @holders.get(item) else 0 }
+
+pub fn Colleagues.tally(self, scope: Scope, hire: Profile) -> Tally {
+  claim result.compared == group_size(@setups, scope, hire)
+  claim every item: Name {
+    result.holders_of(item) == holder_count(@setups, scope, hire, item)
+  }
+
+  var tally = Tally {}
+  for at, setup in @setups {
+    invariant tally.compared == group_size(@setups[..at], scope, hire)
+    invariant every item: Name {
+      tally.holders_of(item) == holder_count(@setups[..at], scope, hire, item)
+    }
+
+    if scope.includes(hire, setup.profile) { tally.add(setup) }
+  }
+
+  tally
+}
+
+fn Tally.add(edit self, peer: Setup) {
+  claim @compared == old @compared + 1
+  claim every item: Name {
+    @holders_of(item) == (old self).holders_of(item) + if peer.items.has(item) { 1 } else { 0 }
+  }
+
+  for item in peer.items {
+    invariant every other: Name {
+      @holders_of(other)
+        == (old self).holders_of(other)
+          + if peer.items.has(other) and not _rest.has(other) { 1 } else { 0 }
+    }
+
+    @holders.get_or_insert(item, 0) += 1
+  }
+
+  @compared += 1
+}
