@@ -1,0 +1,129 @@
+// What each item needs first, and how long it takes to arrive.
+import graph
+import ./names { Name, Names }
+import ./sheet { Mistake }
+
+// The limit is the span of the calendar, from the year 0 to the year 9999.
+pub type Days = Int where 0 <= it <= 3_652_424
+
+// `lead_days` is the whole wait: the slowest prerequisite's, and then the item's own delivery.
+pub data Entry { delivery_days: Days, prerequisites: List<Name>, lead_days: Days }
+
+pub type Catalog { pub readonly entries: Map<Name, Entry> = Map() }
+  claim every _, entry in @entries { has_right_lead(entry, @entries) }
+
+// An item waits for every one of its prerequisites, and no longer than for the slowest.
+spec fn has_right_lead(entry: Entry, entries: Map<Name, Entry>) -> Bool {
+  wait = entry.lead_days - entry.delivery_days
+  (every needed in entry.prerequisites { entries.get(needed) is some(e) and e.lead_days <= wait })
+    and (wait == 0 or any needed in entry.prerequisites {
+      entries.get(needed) is some(e) and e.lead_days == wait
+    })
+}
+
+pub fn Catalog.new() -> Catalog { Catalog {} }
+
+// The prerequisites have to be added first. Returns false, and adds nothing, if the whole wait is
+// longer than the calendar.
+pub fn Catalog.add(
+  edit self,
+  item: Name,
+  delivery_days: Days,
+  take prerequisites: List<Name>,
+) -> Bool {
+  require not @entries.has(item)
+
+  wait = if @slowest(prerequisites) is some(slowest) { @entries[slowest].lead_days } else { 0 }
+  lead_days = Days.of(wait + delivery_days) else return false
+  @entries[item] = Entry { delivery_days, prerequisites, lead_days }
+  true
+}
+
+pub fn Catalog.prerequisites(self, item: Name) -> List<Name> {
+  if @entries.get(item) is some(entry) { entry.prerequisites } else { [] }
+}
+
+// The items have to be in the catalog, as every prerequisite is.
+pub fn Catalog.slowest(self, items: [Name]) -> Name? {
+  items.max_by(item => @entries[item].lead_days)
+}
+
+// Returns the items and all that they need, however indirectly.
+pub fn Catalog.with_prerequisites(self, items: Set<Name>) -> Set<Name> {
+  claim result.has_all(items)
+  claim every item in result {
+    every needed in @prerequisites(item) { result.has(needed) }
+  }
+
+  graph.reachable(items.keys(), item => @prerequisites(item))
+}
+
+// A row of the file, whose prerequisites may be in later rows.
+type Listing { line: Int, delivery_days: Days, prerequisites: List<Name> }
+
+pub fn read_catalog(text: Str, edit names: Names) -> Catalog {
+  listings = read_listings(text, edit names)
+  var catalog = Catalog()
+  for item in delivery_order(listings, names) {
+    listing = listings[item]
+    if not catalog.add(item, listing.delivery_days, listing.prerequisites) {
+      fail Mistake {
+        line: listing.line,
+        message: "with its prerequisites, {names.spelling(item)} takes over 10,000 years",
+      }
+    }
+  }
+
+  catalog
+}
+
+fn read_listings(text: Str, edit names: Names) -> Map<Name, Listing> {
+  var listings = Map<Name, Listing>()
+  sheet.each_row(text, ["item", "delivery_days", "prerequisites"], row => {
+    item = row.required_name(edit names, :item)
+    if row.cell("item").find_in(sheet.item_separators) is not none {
+      fail row.mistake("an item's name can't have a semicolon or a line break")
+    }
+
+    if listings.get(item) is some(earlier) {
+      fail row.mistake("{row.cell("item")} is already listed on line {earlier.line}")
+    }
+
+    delivery_days = parse_days(row.cell("delivery_days"))
+      else fail row.mistake("delivery_days has to be a whole number of days, under 10,000 years")
+    prerequisites = row.items(edit names, "prerequisites").into_list()
+    listings[item] = Listing { line: row.line(), delivery_days, prerequisites }
+  })
+
+  listings
+}
+
+fn parse_days(text: Str) -> Days? { Days.of(try text.to_int()) }
+
+// Puts each item after its prerequisites.
+fn delivery_order(listings: Map<Name, Listing>, names: Names) -> List<Name> {
+  var edges = List<(Name, Name)>()
+  for item, listing in listings {
+    for needed in listing.prerequisites {
+      if not listings.has(needed) {
+        fail Mistake {
+          line: listing.line,
+          message: "the prerequisite {names.spelling(needed)} isn't in the catalog",
+        }
+      }
+
+      edges.push((item, needed))
+    }
+  }
+
+  match graph.dependency_order(listings.keys(), edges) {
+    :sorted(order) => order
+    :cycle(items) => {
+      circle = (items + [items[0]]).map(item => names.spelling(item)).join(" needs ")
+      fail Mistake {
+        line: listings[items[0]].line,
+        message: "the prerequisites go in a circle: {circle}",
+      }
+    }
+  }
+}

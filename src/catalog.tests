@@ -1,0 +1,67 @@
+const heading = "item,delivery_days,prerequisites\n"
+
+// A diamond, listed from the top down.
+const diamond = "cad,3,vpn;gpu\nvpn,1,laptop\ngpu,10,laptop\nlaptop,5,\nbadge,0,\n"
+
+fn leads(rows: Str) -> List<Text> {
+  var names = Names()
+  catalog = read_catalog(heading + rows, edit names)
+  catalog.entries.map((item, entry) => "{names.spelling(item)} {entry.lead_days}").sorted()
+}
+
+test "an item waits for its slowest prerequisite" {
+  expect leads(diamond) == ["badge 0", "cad 18", "gpu 15", "laptop 5", "vpn 6"]
+  expect leads("").is_empty()
+}
+
+test "prerequisites are followed all the way down" {
+  var names = Names()
+  catalog = read_catalog(heading + diamond, edit names)
+  cad = names.intern(:item, "cad") else panic("it isn't blank")
+  expect catalog.with_prerequisites(Set.of([cad])).map(item => names.spelling(item)).join(" ")
+    == "cad vpn gpu laptop"
+  expect catalog.slowest(catalog.prerequisites(cad)) is some(slowest)
+    and names.spelling(slowest) == "gpu"
+}
+
+test "a catalog that gives no clear delivery time is refused" {
+  expect leads("vpn,1,\nVPN,2,\n") fails Mistake {
+    line: 3,
+    message: "VPN is already listed on line 2",
+  }
+
+  expect leads("vpn,1,laptop\n") fails Mistake {
+    line: 2,
+    message: "the prerequisite laptop isn't in the catalog",
+  }
+
+  expect leads("a,1,a\n") fails Mistake {
+    line: 2,
+    message: "the prerequisites go in a circle: a needs a",
+  }
+
+  expect leads("c,1,\na,1,b\nb,1,c;a\n") fails Mistake {
+    line: 3,
+    message: "the prerequisites go in a circle: a needs b needs a",
+  }
+
+  expect leads("a;b,1,\n") fails Mistake {
+    line: 2,
+    message: "an item's name can't have a semicolon or a line break",
+  }
+}
+
+test "a delivery time has to fit the calendar" {
+  expect leads(
+    "vpn,{each("", "-1", "1.5", "soon", "3652425", "99999999999999999999")},\n"
+  ) fails Mistake {
+    line: 2,
+    message: "delivery_days has to be a whole number of days, under 10,000 years",
+  }
+
+  expect leads("a,3652424,\nb,0,a\n") == ["a 3652424", "b 3652424"]
+  expect leads("a,3652424,\nb,1,a\n") fails Mistake {
+    line: 3,
+    message: "with its prerequisites, b takes over 10,000 years",
+  }
+}
