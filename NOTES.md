@@ -19,5 +19,6 @@
 4. Each finding says exactly how many peers have the item, and how many were compared.
 5. Every item that most peers have and the request lacks is reported, and so is every requested item
    that few have. Nothing else is called an omission or a rare extra.
-6. An item that can't arrive by the first day is always reported, even if a prerequisite is the cause.
+6. A requested item that can't arrive by the first day is always reported, even if a prerequisite is
+   the cause.
 7. A prerequisite that the request lacks is always reported.

@@ -1,0 +1,194 @@
+// Compares one request with its peers and the catalog.
+import time
+import ./catalog { Catalog }
+import ./names { Name }
+import ./peers { Colleagues, MinPeers, Scope, Tally, group_size, holder_count }
+import ./people { Request }
+
+pub type Percent = Int where 0 <= it <= 100
+
+pub data Policy {
+  min_peers: MinPeers = 5,
+  common_percent: Percent = 80,
+  rare_percent: Percent = 20,
+} where rare_percent < common_percent
+
+// Both tests multiply out, so that rounding can't move an item across a threshold.
+fn Policy.is_common(self, holders: Size, compared: Size) -> Bool {
+  holders * 100 >= compared * @common_percent
+}
+
+fn Policy.is_rare(self, holders: Size, compared: Size) -> Bool {
+  holders * 100 <= compared * @rare_percent
+}
+
+pub type Kind = missing_prerequisite | omission | rare_extra | late | not_in_catalog
+
+pub data Finding { kind: Kind, item: Name, holders: Size, compared: Size }
+
+// `scope` is none if no group was large enough, and then nobody was compared.
+pub data Review { scope: Scope?, compared: Size, findings: List<Finding> }
+
+spec fn reports(findings: [Finding], kind: Kind, item: Name) -> Bool {
+  any finding in findings { finding.kind == kind and finding.item == item }
+}
+
+// An item that arrives on the first day is on time, so it's late if this is above 0.
+pub fn days_late(lead_days: catalog.Days, today: time.Date, first_day: time.Date) -> Int {
+  claim result == today.day_number() + lead_days - first_day.day_number()
+
+  lead_days - time.days_between(today, first_day)
+}
+
+pub fn review_request(
+  request: Request,
+  colleagues: Colleagues,
+  items: Catalog,
+  policy: Policy,
+  today: time.Date,
+) -> Review {
+  spec hire = request.setup.profile
+  spec asked = request.setup.items
+  spec staff = colleagues.setups
+
+  // The group is the closest one that is large enough.
+  claim (result.scope is none) == (staff.size < policy.min_peers)
+  claim if result.scope is some(chosen) {
+    result.compared == group_size(staff, chosen, hire)
+      and result.compared >= policy.min_peers
+      and every scope: Scope {
+        if Int(scope) < Int(chosen) { group_size(staff, scope, hire) < policy.min_peers }
+      }
+  }
+
+  // The counts are exact.
+  claim every finding in result.findings {
+    finding.compared == result.compared and match result.scope {
+      some(scope) => finding.holders == holder_count(staff, scope, hire, finding.item)
+      none => finding.holders == 0 and finding.compared == 0
+    }
+  }
+
+  // Nobody is told to add or drop an item on the word of too few peers.
+  claim every finding in result.findings {
+    if finding.kind is :omission | :rare_extra { finding.compared >= policy.min_peers }
+  }
+
+  // Omissions and extras are all reported, and nothing else is called one.
+  claim every item: Name {
+    reports(result.findings, :rare_extra, item)
+      == (result.scope is some(scope)
+        and asked.has(item)
+        and holder_count(staff, scope, hire, item) * 100 <= result.compared * policy.rare_percent)
+  }
+
+  claim every item: Name {
+    reports(result.findings, :omission, item)
+      == (result.scope is some(scope)
+        and not asked.has(item)
+        and not reports(result.findings, :missing_prerequisite, item)
+        and holder_count(staff, scope, hire, item) * 100 >= result.compared * policy.common_percent)
+  }
+
+  // So are the items that can't arrive in time, and those whose delivery time is unknown.
+  claim every item: Name {
+    reports(result.findings, :late, item)
+      == (asked.has(item)
+        and items.entries.get(item) is some(entry)
+        and today.day_number() + entry.lead_days > request.first_day.day_number())
+  }
+
+  claim every item: Name {
+    reports(result.findings, :not_in_catalog, item)
+      == (asked.has(item) and not items.entries.has(item))
+  }
+
+  // A desk that adds the missing prerequisites isn't left with another one missing.
+  claim every item: Name {
+    if asked.has(item) or reports(result.findings, :missing_prerequisite, item) {
+      every needed in items.prerequisites(item) {
+        asked.has(needed) or reports(result.findings, :missing_prerequisite, needed)
+      }
+    }
+  }
+
+  scope = colleagues.closest_scope(request.setup.profile, policy.min_peers)
+  tally = match scope {
+    some(chosen) => colleagues.tally(chosen, request.setup.profile)
+    none => Tally {}
+  }
+
+  needed = items.with_prerequisites(request.setup.items)
+  evidence = Evidence { request, needed, tally, items, policy, today }
+  Review { scope, compared: evidence.tally.compared, findings: evidence.findings() }
+}
+
+// All that a request is judged by. `needed` is the requested items with their prerequisites.
+type Evidence {
+  request: read Request,
+  needed: Set<Name>,
+  tally: Tally,
+  items: read Catalog,
+  policy: Policy,
+  today: time.Date,
+}
+
+fn Evidence.supports(self, kind: Kind, item: Name) -> Bool {
+  is_requested = @request.setup.items.has(item)
+  has_peers = @tally.compared >= @policy.min_peers
+  holders = @tally.holders_of(item)
+  match kind {
+    :missing_prerequisite => @needed.has(item) and not is_requested
+    // A missing prerequisite isn't reported a second time, on weaker grounds.
+    :omission => not @needed.has(item) and has_peers and @policy.is_common(holders, @tally.compared)
+    :rare_extra => is_requested and has_peers and @policy.is_rare(holders, @tally.compared)
+    :late => is_requested and @is_late(item)
+    :not_in_catalog => is_requested and not @items.entries.has(item)
+  }
+}
+
+fn Evidence.is_late(self, item: Name) -> Bool {
+  entry = @items.entries.get(item) else return false
+  days_late(entry.lead_days, @today, @request.first_day) > 0
+}
+
+spec fn Evidence.is_accurate(self, finding: Finding) -> Bool {
+  @supports(finding.kind, finding.item)
+    and finding.holders == @tally.holders_of(finding.item)
+    and finding.compared == @tally.compared
+}
+
+fn Evidence.findings(self) -> List<Finding> {
+  proved require @needed.has_all(@request.setup.items)
+  claim every finding in result { @is_accurate(finding) }
+  claim every kind: Kind, item: Name {
+    if @supports(kind, item) { reports(result, kind, item) }
+  }
+
+  var candidates = copy @needed
+  candidates.extend(@tally.holders.keys())
+
+  var findings = List<Finding>()
+  for item in candidates {
+    invariant every kind: Kind, done: Name {
+      if candidates.has(done) and not _rest.has(done) and @supports(kind, done) {
+        reports(findings, kind, done)
+      }
+    }
+
+    findings.append(@findings_on(item))
+  }
+
+  findings
+}
+
+fn Evidence.findings_on(self, item: Name) -> List<Finding> {
+  claim every finding in result { finding.item == item and @is_accurate(finding) }
+  claim every kind: Kind {
+    if @supports(kind, item) { reports(result, kind, item) }
+  }
+
+  holders = @tally.holders_of(item)
+  kinds = Kind.all.filter(kind => @supports(kind, item))
+  kinds.map(kind => Finding { kind, item, holders, compared: @tally.compared })
+}
