@@ -58,6 +58,16 @@ pub fn Catalog.with_prerequisites(self, items: Set<Name>) -> Set<Name> {
   graph.reachable(items.keys(), item => @prerequisites(item))
 }
 
+// For each prerequisite of these items, however indirect, returns the ones that need it directly.
+pub fn Catalog.dependents(self, items: Set<Name>) -> Map<Name, List<Name>> {
+  var dependents = Map<Name, List<Name>>()
+  for item in @with_prerequisites(items) {
+    for needed in @prerequisites(item) { dependents.get_or_insert(needed, []).push(item) }
+  }
+
+  dependents
+}
+
 // A row of the file, whose prerequisites may be in later rows.
 type Listing { line: Int, delivery_days: Days, prerequisites: List<Name> }
 

@@ -22,12 +22,16 @@ fn Policy.is_rare(self, holders: Size, compared: Size) -> Bool {
   holders * 100 <= compared * @rare_percent
 }
 
+// The cases are in the order of the report.
 pub type Kind = missing_prerequisite | omission | rare_extra | late | not_in_catalog
 
 pub data Finding { kind: Kind, item: Name, holders: Size, compared: Size }
 
 // `scope` is none if no group was large enough, and then nobody was compared.
 pub data Review { scope: Scope?, compared: Size, findings: List<Finding> }
+
+// A request that couldn't be compared with anyone isn't clear, even with no findings.
+pub fn Review.is_clear(self) -> Bool { @scope is not none and @findings.is_empty() }
 
 spec fn reports(findings: [Finding], kind: Kind, item: Name) -> Bool {
   any finding in findings { finding.kind == kind and finding.item == item }

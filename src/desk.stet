@@ -1,0 +1,39 @@
+// Brings the three inputs together, and reviews every request against the same evidence.
+import time
+import ./catalog { Catalog }
+import ./names { Names }
+import ./peers { Colleagues }
+import ./people { Request, Setup }
+import ./review { Policy, Review }
+
+pub type Desk {
+  pub readonly names: Names,
+  pub readonly catalog: Catalog,
+  pub readonly colleagues: Colleagues,
+  pub readonly requests: List<Request>,
+  pub readonly policy: Policy,
+  pub readonly today: time.Date,
+  // How many setups were left out because their owners have pending requests.
+  pub readonly left_out: Int,
+}
+  // No pending hire is ever among the colleagues that requests are compared with.
+  claim every setup in @colleagues.setups { not peers.is_pending(setup.person, @requests) }
+
+pub fn Desk.new(
+  take names: Names,
+  take items: Catalog,
+  take setups: List<Setup>,
+  take requests: List<Request>,
+  policy: Policy,
+  today: time.Date,
+) -> Desk {
+  setup_count = setups.size
+  colleagues = Colleagues(setups, requests)
+  left_out = setup_count - colleagues.setups.size
+  Desk { names, catalog: items, colleagues, requests, policy, today, left_out }
+}
+
+// Returns a review for each request, in the same order.
+pub fn Desk.reviews(self) -> List<Review> {
+  @requests.map(request => review.review_request(request, @colleagues, @catalog, @policy, @today))
+}

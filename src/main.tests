@@ -1,0 +1,126 @@
+// These tests run the real main on a simulated machine.
+import server/scenarios { CommandResult, run_command, write_file }
+
+const example_catalog: [u8] = embed "../example/catalog.csv"
+const example_setups: [u8] = embed "../example/setups.csv"
+const example_requests: [u8] = embed "../example/requests.csv"
+const example_report: [u8] = embed "../example/report.txt"
+
+const setup_heading = "person,role,team,site,items\n"
+const request_heading = "person,role,team,site,first_day,items\n"
+
+fn with_example(scene: fn()) {
+  scenarios.run(
+    main,
+    autostart: false,
+    files: [
+      ("catalog", example_catalog),
+      ("setups", example_setups),
+      ("requests", example_requests),
+    ],
+    scene,
+  )
+}
+
+fn run_check(options: Str = "") -> CommandResult {
+  run_command("--requests requests --setups setups --catalog catalog --today 2027-01-08 {options}")
+}
+
+fn refusal(message: Str) -> CommandResult {
+  CommandResult { exit_code: 2, stderr: "hirecheck: {message}\n" }
+}
+
+test "the example gives its report" with scenarios {
+  with_example(() => {
+    expect run_check() == CommandResult { exit_code: 1, stdout: example_report.utf8_lossy() }
+  })
+}
+
+test "it exits with 0 when there's nothing to look at" with scenarios {
+  with_example(() => {
+    write_file("requests", request_heading)
+    expect run_check() == CommandResult {
+      stdout: "Checked 0 requests as of 2027-01-08: 0 to look at, with 0 findings.\n",
+    }
+
+    write_file(
+      "requests",
+      request_heading
+        + "Al,account manager,SALES,Lisbon,2027-02-01,badge;email;chat;laptop;crm;headset\n",
+    )
+    expect run_check().exit_code == 0
+  })
+}
+
+test "a request that can't be compared isn't called clear" with scenarios {
+  with_example(() => {
+    write_file("requests", request_heading + "Al,Chef,,Oslo,2027-01-08,Email\n")
+    expected = """
+      Al (Chef, no team, Oslo), first day 2027-01-08, today
+        Not compared with peers: the whole company has 11 current setups, and the minimum is 12.
+
+      Checked 1 request as of 2027-01-08: 1 to look at, with 0 findings.
+
+      """
+    expect run_check("--min-peers 12") == CommandResult { exit_code: 1, stdout: expected }
+  })
+}
+
+test "hires with the same oddity don't vouch for each other, even if they're in the setups"
+    with scenarios {
+  with_example(() => {
+    var requests: Text = request_heading, setups: Text = setup_heading
+    for n in 0..5 {
+      requests += "New {n},Chef,Food,Oslo,2027-02-01,Email;Headset\n"
+      setups += "NEW {n},Chef,Food,Oslo,Email;Headset\nOld {n},Chef,Food,Rome,Email\n"
+    }
+
+    write_file("requests", requests)
+    write_file("setups", setups)
+    report = run_check().stdout
+    expect report.count("Widened from: same role, team and site (0).") == 5
+    expect report.count("rare extra  Headset  0 of 5 peers") == 5
+    expect report.ends_with("Left out 5 setups of people with pending requests.\n")
+  })
+}
+
+test "dates at the ends of the calendar are reported" with scenarios {
+  with_example(() => {
+    write_file("catalog", "item,delivery_days,prerequisites\nEmail,3652424,\n")
+    write_file("requests", request_heading + "Al,Chef,Food,Oslo,0000-01-01,Email\n")
+    report = run_check().stdout
+    expect report.contains("first day 0000-01-01, 740,354 days ago")
+    expect report.contains("arrives after the year 9999, 4,392,778 days late")
+  })
+}
+
+test "a name can't send escapes to the terminal" with scenarios {
+  with_example(() => {
+    write_file(
+      "requests",
+      request_heading + "\"A\u{1b}[2J\nl\",Chef,Food,Oslo,2027-02-01,x\u{1b}y\n",
+    )
+    report = run_check().stdout
+    expect report.starts_with("A\u{fffd}[2J\u{fffd}l (Chef") and not report.contains("\u{1b}")
+  })
+}
+
+test "bad input is refused, with the file's name and no report" with scenarios {
+  with_example(() => {
+    write_file("requests", request_heading + "Al,Chef,Food,Oslo,soon,Email\n")
+    expect run_check()
+      == refusal("requests: line 2: first_day has to be a date, written like 2027-01-18")
+    write_file("setups", [0xff])
+    expect run_check() == refusal("setups: it isn't UTF-8 text")
+    expect run_command("--requests requests --setups setups --catalog nowhere")
+      == refusal("nowhere: no such file or folder")
+  })
+}
+
+test "thresholds that make no sense are refused" with scenarios {
+  with_example(() => {
+    outcome =
+      run_check(each("--min-peers 0", "--common 101", "--rare -1", "--rare 80", "--common 0"))
+    expect outcome.exit_code == 2 and outcome.stdout == ""
+  })
+}

@@ -1,0 +1,146 @@
+// Puts the reviews into words.
+import printf
+import time
+import unicode
+import ./desk { Desk }
+import ./names { Name }
+import ./peers { Scope }
+import ./people { Request }
+import ./review { Finding, Kind, Review }
+
+table kind_title(kind: Kind) -> Str {
+  :missing_prerequisite => "missing prerequisite"
+  :omission             => "probable omission"
+  :rare_extra           => "rare extra"
+  :late                 => "late"
+  :not_in_catalog       => "not in catalog"
+}
+
+table scope_title(scope: Scope) -> Str {
+  :role_team_site => "same role, team and site"
+  :role_team      => "same role and team"
+  :role_site      => "same role and site"
+  :role           => "same role"
+  :team_site      => "same team and site"
+  :team           => "same team"
+  :site           => "same site"
+  :everyone       => "whole company"
+}
+
+pub fn as_text(desk: Desk, reviews: [Review]) -> Text {
+  var text = ""
+  for at, request in desk.requests { text += section(desk, request, reviews[at]) + "\n" }
+
+  text + summary(desk, reviews)
+}
+
+fn section(desk: Desk, request: Request, review: Review) -> Text {
+  var text = printf.replace_control_chars(heading(desk, request)) + "\n"
+  text += "  {comparison(desk, review)}\n"
+  if review.scope is some(scope) and scope != :role_team_site {
+    text += "  Widened from: {narrower_groups(desk, request, scope)}.\n"
+  }
+
+  if review.is_clear() { return text + "  Nothing unusual.\n" }
+
+  rows: List<List<Text>> = explain(desk, request, review).map(((finding, note)) => {
+    counts = "{finding.holders} of {finding.compared} peers"
+    [kind_title(finding.kind), desk.names.spelling(finding.item), counts, note]
+  })
+
+  for line in unicode.format_table(rows, []).lines() { text += "  - {line.trim_end()}\n" }
+
+  text
+}
+
+fn heading(desk: Desk, request: Request) -> Text {
+  profile = request.setup.profile
+  parts = [(profile.role, "no role"), (profile.team, "no team"), (profile.site, "no site")].map(
+    ((part, blank)) => if part is some(name) { desk.names.spelling(name) } else { blank }
+  )
+  days_left = time.days_between(desk.today, request.first_day)
+  distance = match days_left {
+    0 => "today"
+    1.. => "in {days_left.with_noun("day")}"
+    else => "{(-days_left).with_noun("day")} ago"
+  }
+
+  person = desk.names.spelling(request.setup.person)
+  "{person} ({parts.join(", ")}), first day {request.first_day}, {distance}"
+}
+
+fn comparison(desk: Desk, review: Review) -> Text {
+  match review.scope {
+    some(scope) => "Compared with {review.compared.with_noun("peer")}: {scope_title(scope)}."
+    none => "Not compared with peers: {too_few_colleagues(desk)}."
+  }
+}
+
+fn too_few_colleagues(desk: Desk) -> Text {
+  setups = desk.colleagues.setups.size.with_noun("current setup")
+  "the whole company has {setups}, and the minimum is {desk.policy.min_peers}"
+}
+
+fn narrower_groups(desk: Desk, request: Request, chosen: Scope) -> Text {
+  groups = Scope.all[..Int(chosen)].map(scope => {
+    "{scope_title(scope)} ({desk.colleagues.count_in(scope, request.setup.profile)})"
+  })
+
+  groups.join("; ")
+}
+
+fn summary(desk: Desk, reviews: [Review]) -> Text {
+  var text = "Checked {reviews.size.with_noun("request")} as of {desk.today}: "
+    + "{reviews.count(review => not review.is_clear()).with_commas()} to look at, "
+    + "with {reviews.sum(review => review.findings.size).with_noun("finding")}.\n"
+  if desk.left_out > 0 {
+    text += "Left out {desk.left_out.with_noun("setup")} of people with pending requests.\n"
+  }
+
+  text
+}
+
+// Returns the findings by kind and then by item, each with a note that may be empty.
+fn explain(desk: Desk, request: Request, review: Review) -> List<(Finding, Text)> {
+  dependents = desk.catalog.dependents(request.setup.items)
+  findings = review.findings.sorted_by(finding => {
+    (Int(finding.kind), unicode.name_key(desk.names.spelling(finding.item)))
+  })
+
+  findings.map(finding => (finding, note(desk, request, finding, dependents)))
+}
+
+fn note(desk: Desk, request: Request, finding: Finding, dependents: Map<Name, List<Name>>) -> Text {
+  needed_by = dependents.get(finding.item).map(items => {
+    "needed by {items.map(item => desk.names.spelling(item)).join(", ")}"
+  })
+
+  arrives = arrival(desk, request, finding.item)
+  match finding.kind {
+    :missing_prerequisite => {
+      "{needed_by else panic("something needs a prerequisite")}; if added, {arrives}"
+    }
+    :omission => "if added, {arrives}"
+    :rare_extra => needed_by else ""
+    :late | :not_in_catalog => arrives
+  }
+}
+
+fn arrival(desk: Desk, request: Request, item: Name) -> Text {
+  entry = desk.catalog.entries.get(item) else return "delivery time unknown"
+  var text = match desk.today.plus_days(entry.lead_days) {
+    some(date) => "arrives {date}"
+    none => "arrives after the year 9999"
+  }
+
+  days_late = review.days_late(entry.lead_days, desk.today, request.first_day)
+  if days_late <= 0 { return text }
+
+  text += ", {days_late.with_noun("day")} late"
+  wait = entry.lead_days - entry.delivery_days
+  if wait > 0 and desk.catalog.slowest(entry.prerequisites) is some(slowest) {
+    text += " (waits {wait.with_noun("day")} for {desk.names.spelling(slowest)})"
+  }
+
+  text
+}
