@@ -6,6 +6,7 @@ Priya Nair (Engineer, Platform, Oslo), first day 2027-01-18, in 10 days
   - rare extra         GPU workstation  1 of 6 peers  needed by CAD license
   - late               CAD license      1 of 6 peers  arrives 2027-01-22, 4 days late (waits 12 days for GPU workstation)
   - late               GPU workstation  1 of 6 peers  arrives 2027-01-20, 2 days late
+  Possibly copied from Dana Whitfield (Engineer, Platform, Oslo): 9 of 9 items in common.
 
 Quinn Berg (Account manager, Sales, Lisbon), first day 2027-01-13, in 5 days
   Compared with 5 peers: same role, team and site.

@@ -124,3 +124,17 @@ test "thresholds that make no sense are refused" with scenarios {
     expect outcome.exit_code == 2 and outcome.stdout == ""
   })
 }
+
+test "a copy from another team is traced, and a tie is admitted" with scenarios {
+  with_example(() => {
+    write_file(
+      "setups",
+      setup_heading
+        + "Al,Chef,Food,Oslo,Email\nBo,Rep,Sales,Oslo,Email;CRM\nCy,Rep,Sales,,Email;CRM\n",
+    )
+    write_file("requests", request_heading + "Di,Chef,Food,Oslo,2027-02-01,Email;CRM\n")
+    expect run_check("--min-peers 1").stdout.contains(
+      "Possibly copied from Bo (Rep, Sales, Oslo) or 1 other as close: 2 of 2 items in common."
+    )
+  })
+}

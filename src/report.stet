@@ -2,10 +2,11 @@
 import printf
 import time
 import unicode
+import ./copying
 import ./desk { Desk }
 import ./names { Name }
 import ./peers { Scope }
-import ./people { Request }
+import ./people { Request, Setup }
 import ./review { Finding, Kind, Review }
 
 table kind_title(kind: Kind) -> Str {
@@ -50,14 +51,22 @@ fn section(desk: Desk, request: Request, review: Review) -> Text {
 
   for line in unicode.format_table(rows, []).lines() { text += "  - {line.trim_end()}\n" }
 
+  if copy_hint(desk, request, review) is some(hint) {
+    text += "  {printf.replace_control_chars(hint)}\n"
+  }
+
   text
 }
 
-fn heading(desk: Desk, request: Request) -> Text {
-  profile = request.setup.profile
+fn introduce(desk: Desk, setup: Setup) -> Text {
+  profile = setup.profile
   parts = [(profile.role, "no role"), (profile.team, "no team"), (profile.site, "no site")].map(
     ((part, blank)) => if part is some(name) { desk.names.spelling(name) } else { blank }
   )
+  "{desk.names.spelling(setup.person)} ({parts.join(", ")})"
+}
+
+fn heading(desk: Desk, request: Request) -> Text {
   days_left = time.days_between(desk.today, request.first_day)
   distance = match days_left {
     0 => "today"
@@ -65,8 +74,7 @@ fn heading(desk: Desk, request: Request) -> Text {
     else => "{(-days_left).with_noun("day")} ago"
   }
 
-  person = desk.names.spelling(request.setup.person)
-  "{person} ({parts.join(", ")}), first day {request.first_day}, {distance}"
+  "{introduce(desk, request.setup)}, first day {request.first_day}, {distance}"
 }
 
 fn comparison(desk: Desk, review: Review) -> Text {
@@ -87,6 +95,14 @@ fn narrower_groups(desk: Desk, request: Request, chosen: Scope) -> Text {
   })
 
   groups.join("; ")
+}
+
+fn copy_hint(desk: Desk, request: Request, review: Review) -> Text? {
+  extras = review.findings.filter(finding => finding.kind is :rare_extra).map(extra => extra.item)
+  source = try copying.likely_source(request.setup.items, extras, desk.colleagues.setups)
+  others = if source.ties > 0 { " or {source.ties.with_noun("other")} as close" } else { "" }
+  "Possibly copied from {introduce(desk, source.setup)}{others}: "
+    + "{source.shared} of {source.combined.with_noun("item")} in common."
 }
 
 fn summary(desk: Desk, reviews: [Review]) -> Text {
