@@ -10,19 +10,19 @@ import ./names { Names }
 import ./peers { MinPeers }
 import ./people
 import ./report
-import ./review { Percent, Policy }
+import ./review { Percent, Policy, default_policy }
 import ./sheet { Mistake }
 
 // Compares each new hire's requests with what similar colleagues have. Exits with 0 if all is
 // clear, 1 if a request needs a look, and 2 if the input can't be used.
 data Options {
-  requests: cli.File,       // CSV of person, role, team, site, first_day, items
-  setups: cli.File,         // CSV of person, role, team, site, items
-  catalog: cli.File,        // CSV of item, delivery_days, prerequisites
-  today: time.Date?,        // the day that orders are placed, if not today
-  min_peers: MinPeers = 5,  // widen a peer group that's smaller than this
-  common: Percent = 80,     // an item is expected if at least this share of peers have it
-  rare: Percent = 20,       // an item is rare if at most this share of peers have it
+  requests: cli.File,  // CSV of person, role, team, site, first_day, items
+  setups: cli.File,  // CSV of person, role, team, site, items
+  catalog: cli.File,  // CSV of item, delivery_days, prerequisites
+  today: time.Date?,  // the day that orders are placed, if not today
+  min_peers: MinPeers = default_policy.min_peers,  // widen a peer group smaller than this
+  common: Percent = default_policy.common_percent,  // expected at or above this share of peers
+  rare: Percent = default_policy.rare_percent,  // rare at or below this share of peers
 } where rare < common, "--rare has to be below --common"
 
 Options is cli.Cli { common as "--common PERCENT", rare as "--rare PERCENT" }

@@ -16,6 +16,12 @@ pub table Scope  | same_role: Bool | same_team: Bool | same_site: Bool {
   everyone       | false           | false           | false
 }
 
+// Sharing the role outweighs the team and the site together, and the team outweighs the site.
+claim every a: Scope, b: Scope {
+  (Int(a) < Int(b))
+    == ((a.same_role, a.same_team, a.same_site) > (b.same_role, b.same_team, b.same_site))
+}
+
 // Two blanks don't match, since they say nothing about how alike two people are.
 fn is_shared(ours: Name?, theirs: Name?) -> Bool { ours is not none and ours == theirs }
 
@@ -23,6 +29,13 @@ pub fn Scope.includes(self, hire: Profile, other: Profile) -> Bool {
   (not @same_role or is_shared(hire.role, other.role))
     and (not @same_team or is_shared(hire.team, other.team))
     and (not @same_site or is_shared(hire.site, other.site))
+}
+
+// Widening never loses someone with the hire's own role, team and site.
+pub proof fn closest_peers_stay(scope: Scope, profile: Profile) {
+  require profile.role is not none, profile.team is not none, profile.site is not none
+
+  claim scope.includes(profile, profile)
 }
 
 // The only setups that count as evidence. Other modules can't add to them.

@@ -7,11 +7,10 @@ import ./people { Request }
 
 pub type Percent = Int where 0 <= it <= 100
 
-pub data Policy {
-  min_peers: MinPeers = 5,
-  common_percent: Percent = 80,
-  rare_percent: Percent = 20,
-} where rare_percent < common_percent
+pub data Policy { min_peers: MinPeers, common_percent: Percent, rare_percent: Percent }
+  where rare_percent < common_percent
+
+pub const default_policy = Policy { min_peers: 5, common_percent: 80, rare_percent: 20 }
 
 // Both tests multiply out, so that rounding can't move an item across a threshold.
 fn Policy.is_common(self, holders: Size, compared: Size) -> Bool {
@@ -76,6 +75,14 @@ pub fn review_request(
   // Nobody is told to add or drop an item on the word of too few peers.
   claim every finding in result.findings {
     if finding.kind is :omission | :rare_extra { finding.compared >= policy.min_peers }
+  }
+
+  // By default, a veteran's oddity can't pass as normal just because the veteran is one of the
+  // peers.
+  claim if policy == default_policy and result.scope is some(scope) {
+    every item in asked {
+      if holder_count(staff, scope, hire, item) <= 1 { reports(result.findings, :rare_extra, item) }
+    }
   }
 
   // Omissions and extras are all reported, and nothing else is called one.

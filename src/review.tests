@@ -14,7 +14,7 @@ const catalog_text = """
 fn findings_for(
   asked: Str,
   peer_items: [Str],
-  policy: Policy = Policy {},
+  policy: Policy = default_policy,
   first_day: Str = "2027-01-18",
 ) -> List<Text> {
   var names = Names(), rows = "person,role,team,site,items\n"
