@@ -133,7 +133,9 @@ test "a copy from another team is traced, and a tie is admitted" with scenarios 
         + "Al,Chef,Food,Oslo,Email\nBo,Rep,Sales,Oslo,Email;CRM\nCy,Rep,Sales,,Email;CRM\n",
     )
     write_file("requests", request_heading + "Di,Chef,Food,Oslo,2027-02-01,Email;CRM\n")
-    expect run_check("--min-peers 1").stdout.contains(
+    report = run_check("--min-peers 1").stdout
+    expect report.contains("rare extra  CRM  0 of 1 peer\n")
+    expect report.contains(
       "Possibly copied from Bo (Rep, Sales, Oslo) or 1 other as close: 2 of 2 items in common."
     )
   })

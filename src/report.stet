@@ -45,7 +45,7 @@ fn section(desk: Desk, request: Request, review: Review) -> Text {
   if review.is_clear() { return text + "  Nothing unusual.\n" }
 
   rows: List<List<Text>> = explain(desk, request, review).map(((finding, note)) => {
-    counts = "{finding.holders} of {finding.compared} peers"
+    counts = "{finding.holders.with_commas()} of {finding.compared.with_noun("peer")}"
     [kind_title(finding.kind), desk.names.spelling(finding.item), counts, note]
   })
 
@@ -91,7 +91,7 @@ fn too_few_colleagues(desk: Desk) -> Text {
 
 fn narrower_groups(desk: Desk, request: Request, chosen: Scope) -> Text {
   groups = Scope.all[..Int(chosen)].map(scope => {
-    "{scope_title(scope)} ({desk.colleagues.count_in(scope, request.setup.profile)})"
+    "{scope_title(scope)} ({desk.colleagues.count_in(scope, request.setup.profile).with_commas()})"
   })
 
   groups.join("; ")

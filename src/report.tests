@@ -106,7 +106,7 @@ fn World.expected_lines(self, hire: Hire) -> List<Text> {
       }
 
       if applies {
-        lines.push("- {kind} item{item} {holders} of {members.size} peers")
+        lines.push("- {kind} item{item} {holders} of {members.size}")
       }
     }
   }
@@ -154,7 +154,7 @@ fn World.report(self) -> Text {
 fn conclusions(section: Str) -> List<Text> {
   section.lines().filter_map(line => {
     words = line.words().list().join(" ")
-    if words.starts_with("- ") { return words.cut_text(" peers").0 + " peers" }
+    if words.starts_with("- ") { return words.cut_text(" peer").0 }
     if words.starts_with("Compared with") { words } else { none }
   })
 }

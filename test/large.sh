@@ -27,7 +27,7 @@ awk -v common="$common" 'BEGIN {
 code=0
 "$PROGRAM" --requests requests --setups setups --catalog catalog --today 2027-01-08 > out || code=$?
 [ "$code" = 1 ]
-[ "$(grep -c 'probable omission  *item0  *90000 of 100000 peers' out)" = 500 ]
+[ "$(grep -c 'probable omission  *item0  *90,000 of 100,000 peers' out)" = 500 ]
 [ "$(grep -c 'missing prerequisite' out)" = 19999 ]
 grep -F '19,976 days late (waits 19,999 days for link19999)' out
 grep -Fx 'Checked 500 requests as of 2027-01-08: 500 to look at, with 20,501 findings.' out
