@@ -22,3 +22,17 @@
 6. A requested item that can't arrive by the first day is always reported, even if a prerequisite is
    the cause.
 7. A prerequisite that the request lacks is always reported.
+
+## Other rules
+- A blank role, team or site matches nobody, not even another blank.
+- A person's rows have to agree on role, team, site and first day, or the file is refused.
+- The catalog is refused if it repeats an item, names a prerequisite that it doesn't list, has a
+  circle of prerequisites, or has a wait of 10,000 years or more.
+- Setups may hold items that aren't in the catalog. They count as evidence like any other.
+- An item that's both a missing prerequisite and a probable omission is reported once, as the first.
+- Only requested items are reported as late. For an item to add, the note says when it would arrive.
+- A missing prerequisite is timed as if it were ordered today.
+- Nothing can arrive by a first day that has passed, so all of that request's catalog items are late.
+- The copy hint names the closest setup in the whole company that has one of the rare extras, if at
+  least 75% of the items on either list are on both. In a tie, it names the first in the file.
+- Requests are reported in the file's order, and findings by kind and then by item.
