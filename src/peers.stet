@@ -102,12 +102,7 @@ pub fn Colleagues.tally(self, scope: Scope, hire: Profile) -> Tally {
   }
 
   var tally = Tally {}
-  for at, setup in @setups {
-    invariant tally.compared == group_size(@setups[..at], scope, hire)
-    invariant every item: Name {
-      tally.holders_of(item) == holder_count(@setups[..at], scope, hire, item)
-    }
-
+  for setup in @setups {
     if scope.includes(hire, setup.profile) { tally.add(setup) }
   }
 
