@@ -22,10 +22,30 @@ claim every a: Scope, b: Scope {
     == ((a.same_role, a.same_team, a.same_site) > (b.same_role, b.same_team, b.same_site))
 }
 
+// Who is in each group. The claims count by this, so it's kept apart from the table's columns and
+// from `Scope.includes`: one slip mustn't change both the code and what it's judged by.
+pub spec fn belongs(scope: Scope, hire: Profile, other: Profile) -> Bool {
+  role = hire.role is some(ours) and other.role is some(theirs) and ours == theirs
+  team = hire.team is some(ours) and other.team is some(theirs) and ours == theirs
+  site = hire.site is some(ours) and other.site is some(theirs) and ours == theirs
+  match scope {
+    :role_team_site => role and team and site
+    :role_team => role and team
+    :role_site => role and site
+    :role => role
+    :team_site => team and site
+    :team => team
+    :site => site
+    :everyone => true
+  }
+}
+
 // Two blanks don't match, since they say nothing about how alike two people are.
 fn is_shared(ours: Name?, theirs: Name?) -> Bool { ours is not none and ours == theirs }
 
 pub fn Scope.includes(self, hire: Profile, other: Profile) -> Bool {
+  claim result == belongs(self, hire, other)
+
   (not @same_role or is_shared(hire.role, other.role))
     and (not @same_team or is_shared(hire.team, other.team))
     and (not @same_site or is_shared(hire.site, other.site))
@@ -60,11 +80,11 @@ pub fn Colleagues.new(take setups: List<Setup>, requests: [Request]) -> Colleagu
 }
 
 pub spec fn group_size(setups: [Setup], scope: Scope, hire: Profile) -> Int {
-  setups.count(setup => scope.includes(hire, setup.profile))
+  setups.count(setup => belongs(scope, hire, setup.profile))
 }
 
 pub spec fn holder_count(setups: [Setup], scope: Scope, hire: Profile, item: Name) -> Int {
-  setups.count(setup => scope.includes(hire, setup.profile) and setup.items.has(item))
+  setups.count(setup => belongs(scope, hire, setup.profile) and setup.items.has(item))
 }
 
 pub fn Colleagues.count_in(self, scope: Scope, hire: Profile) -> Size {
@@ -80,6 +100,13 @@ pub fn Colleagues.closest_scope(self, hire: Profile, min_peers: MinPeers) -> Sco
   claim if result is some(chosen) {
     every scope: Scope {
       if Int(scope) < Int(chosen) { group_size(@setups, scope, hire) < min_peers }
+    }
+  }
+
+  // Nobody is compared with people in other jobs while enough colleagues have the same job.
+  claim if group_size(@setups, :role, hire) >= min_peers {
+    result is some(chosen) and every setup in @setups {
+      if belongs(chosen, hire, setup.profile) { setup.profile.role == hire.role }
     }
   }
 
