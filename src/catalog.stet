@@ -21,6 +21,12 @@ spec fn has_right_lead(entry: Entry, entries: Map<Name, Entry>) -> Bool {
     })
 }
 
+spec fn Catalog.lists(self, item: Name, delivery_days: Days, prerequisites: [Name]) -> Bool {
+  @entries.get(item) is some(entry)
+    and entry.delivery_days == delivery_days
+    and entry.prerequisites == prerequisites
+}
+
 pub fn Catalog.new() -> Catalog { Catalog {} }
 
 // The prerequisites have to be added first. Returns false, and adds nothing, if the whole wait is
@@ -33,6 +39,19 @@ pub fn Catalog.add(
 ) -> Bool {
   require not @entries.has(item)
 
+  // The item is kept as it's given, and no other item changes.
+  claim if result { @lists(item, delivery_days, old prerequisites) }
+  claim every other: Name {
+    other == item or @entries.get(other) == (old @entries).get(other)
+  }
+
+  // Only a wait that's too long is refused.
+  claim result == every needed in old prerequisites {
+    (old @entries).get(needed) is some(entry) and entry.lead_days + delivery_days <= 3_652_424
+  }
+
+  claim if not result { identical(self, old self) }
+
   wait = if @slowest(prerequisites) is some(slowest) { @entries[slowest].lead_days } else { 0 }
   lead_days = Days.of(wait + delivery_days) else return false
   @entries[item] = Entry { delivery_days, prerequisites, lead_days }
@@ -40,6 +59,12 @@ pub fn Catalog.add(
 }
 
 pub fn Catalog.prerequisites(self, item: Name) -> List<Name> {
+  claim if @entries.get(item) is some(entry) {
+    result == entry.prerequisites
+  } else {
+    result.is_empty()
+  }
+
   if @entries.get(item) is some(entry) { entry.prerequisites } else { [] }
 }
 
@@ -72,7 +97,17 @@ pub fn Catalog.dependents(self, items: Set<Name>) -> Map<Name, List<Name>> {
 type Listing { line: Int, delivery_days: Days, prerequisites: List<Name> }
 
 pub fn read_catalog(text: Str, edit names: Names) -> Catalog {
-  listings = read_listings(text, edit names)
+  from_listings(read_listings(text, edit names), names)
+}
+
+fn from_listings(listings: Map<Name, Listing>, names: Names) -> Catalog {
+  // Each item has the days and the prerequisites of its own row.
+  claim if succeeds {
+    every item, _ in result.entries {
+      listings.get(item) is some(row) and result.lists(item, row.delivery_days, row.prerequisites)
+    }
+  }
+
   var catalog = Catalog()
   for item in delivery_order(listings, names) {
     listing = listings[item]
