@@ -73,14 +73,42 @@ pub fn Catalog.slowest(self, items: [Name]) -> Name? {
   items.max_by(item => @entries[item].lead_days)
 }
 
+// Whether these items could be delivered with nothing added.
+pub spec fn Catalog.is_complete(self, items: Set<Name>) -> Bool {
+  every item in items {
+    every needed in @prerequisites(item) { items.has(needed) }
+  }
+}
+
 // Returns the items and all that they need, however indirectly.
 pub fn Catalog.with_prerequisites(self, items: Set<Name>) -> Set<Name> {
-  claim result.has_all(items)
-  claim every item in result {
-    every needed in @prerequisites(item) { result.has(needed) }
+  claim result.has_all(items) and @is_complete(result)
+
+  // Nothing is added that the items could do without.
+  claim every order: Set<Name> {
+    if order.has_all(items) and @is_complete(order) { order.has_all(result) }
   }
 
-  graph.reachable(items.keys(), item => @prerequisites(item))
+  found = graph.reachable(items.keys(), item => @prerequisites(item))
+  prove every order: Set<Name> {
+    if order.has_all(items) and @is_complete(order) { order.has_all(found) }
+  } by {
+    search_stays_inside(self, found.keys(), order, found.size)
+  }
+
+  found
+}
+
+// A search that starts inside a complete order, and only follows prerequisites, never leaves it.
+proof fn search_stays_inside(catalog: Catalog, found: [Name], order: Set<Name>, count: Int) {
+  require 0 <= count <= found.size, catalog.is_complete(order)
+  require every at, item in found {
+    order.has(item) or any earlier in 0..at { catalog.prerequisites(found[earlier]).has(item) }
+  }
+
+  claim every at in 0..count { order.has(found[at]) }
+
+  if count > 0 { search_stays_inside(catalog, found, order, count - 1) }
 }
 
 // For each prerequisite of these items, however indirect, returns the ones that need it directly.

@@ -123,6 +123,15 @@ pub fn review_request(
     }
   }
 
+  // Nor is it told to add one that the request has, or that a complete order could do without.
+  claim every item: Name {
+    if reports(result.findings, :missing_prerequisite, item) {
+      not asked.has(item) and every order: Set<Name> {
+        if order.has_all(asked) and items.is_complete(order) { order.has(item) }
+      }
+    }
+  }
+
   scope = colleagues.closest_scope(request.setup.profile, policy.min_peers)
   tally = match scope {
     some(chosen) => colleagues.tally(chosen, request.setup.profile)
