@@ -36,6 +36,10 @@ spec fn reports(findings: [Finding], kind: Kind, item: Name) -> Bool {
   any finding in findings { finding.kind == kind and finding.item == item }
 }
 
+spec fn has_no_repeats(findings: [Finding]) -> Bool {
+  findings.all_distinct(finding => (finding.kind, finding.item))
+}
+
 // An item that arrives on the first day is on time, so it's late if this is above 0.
 pub fn days_late(lead_days: catalog.Days, today: time.Date, first_day: time.Date) -> Int {
   claim result == today.day_number() + lead_days - first_day.day_number()
@@ -63,6 +67,8 @@ pub fn review_request(
         if Int(scope) < Int(chosen) { group_size(staff, scope, hire) < policy.min_peers }
       }
   }
+
+  claim has_no_repeats(result.findings)
 
   // The counts are exact.
   claim every finding in result.findings {
@@ -180,6 +186,7 @@ spec fn Evidence.is_accurate(self, finding: Finding) -> Bool {
 
 fn Evidence.findings(self) -> List<Finding> {
   proved require @needed.has_all(@request.setup.items)
+  claim has_no_repeats(result)
   claim every finding in result { @is_accurate(finding) }
   claim every kind: Kind, item: Name {
     if @supports(kind, item) { reports(result, kind, item) }
@@ -190,6 +197,8 @@ fn Evidence.findings(self) -> List<Finding> {
 
   var findings = List<Finding>()
   for item in candidates {
+    invariant has_no_repeats(findings)
+    invariant every finding in findings { not _rest.has(finding.item) }
     invariant every kind: Kind, done: Name {
       if candidates.has(done) and not _rest.has(done) and @supports(kind, done) {
         reports(findings, kind, done)
@@ -203,6 +212,7 @@ fn Evidence.findings(self) -> List<Finding> {
 }
 
 fn Evidence.findings_on(self, item: Name) -> List<Finding> {
+  claim has_no_repeats(result)
   claim every finding in result { finding.item == item and @is_accurate(finding) }
   claim every kind: Kind {
     if @supports(kind, item) { reports(result, kind, item) }
