@@ -27,6 +27,8 @@ pub fn Desk.new(
   policy: Policy,
   today: time.Date,
 ) -> Desk {
+  proved require people.has_each_person_once(setups)
+
   setup_count = setups.size
   colleagues = Colleagues(setups, requests)
   left_out = setup_count - colleagues.setups.size

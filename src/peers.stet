@@ -1,6 +1,6 @@
 // Chooses who a new hire is compared with, and counts what those people have.
 import ./names { Name }
-import ./people { Profile, Request, Setup }
+import ./people { Profile, Request, Setup, has_each_person_once }
 
 pub type MinPeers = Int where it >= 1
 
@@ -60,6 +60,8 @@ pub proof fn closest_peers_stay(scope: Scope, profile: Profile) {
 
 // The only setups that count as evidence. Other modules can't add to them.
 pub type Colleagues { pub readonly setups: List<Setup> }
+  // So a count of setups is a count of people.
+  claim has_each_person_once(@setups)
 
 pub spec fn is_pending(person: Name, requests: [Request]) -> Bool {
   any request in requests { request.setup.person == person }
@@ -67,6 +69,7 @@ pub spec fn is_pending(person: Name, requests: [Request]) -> Bool {
 
 // Leaves out everyone with a pending request, whose setup may be that request entered early.
 pub fn Colleagues.new(take setups: List<Setup>, requests: [Request]) -> Colleagues {
+  proved require has_each_person_once(setups)
   claim every setup in result.setups { not is_pending(setup.person, requests) }
   claim identical(
     result.setups,

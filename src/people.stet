@@ -11,10 +11,18 @@ pub data Setup { person: Name, profile: Profile, items: Set<Name> }
 
 pub data Request { setup: Setup, first_day: time.Date }
 
+pub spec fn has_each_person_once(setups: [Setup]) -> Bool {
+  setups.all_distinct(setup => setup.person)
+}
+
 // Returns one setup for each person, in the file's order.
 pub fn read_setups(text: Str, edit names: Names) -> List<Setup> {
+  claim if succeeds { has_each_person_once(result) }
+
   var setups = Map<Name, Setup>()
   sheet.each_row(text, ["person", "role", "team", "site", "items"], row => {
+    invariant every person, kept in setups { kept.person == person }
+
     setup = read_setup(row, edit names)
     if edit setups.get(setup.person) is some(earlier) {
       earlier.merge(setup, row)
@@ -28,8 +36,12 @@ pub fn read_setups(text: Str, edit names: Names) -> List<Setup> {
 
 // Returns one request for each person, in the file's order.
 pub fn read_requests(text: Str, edit names: Names) -> List<Request> {
+  claim if succeeds { result.all_distinct(request => request.setup.person) }
+
   var requests = Map<Name, Request>()
   sheet.each_row(text, ["person", "role", "team", "site", "first_day", "items"], row => {
+    invariant every person, kept in requests { kept.setup.person == person }
+
     setup = read_setup(row, edit names)
     first_day = time.Date.parse(row.cell("first_day"))
       else fail row.mistake("first_day has to be a date, written like 2027-01-18")
@@ -62,6 +74,14 @@ fn read_setup(row: Row, edit names: Names) -> Setup {
 
 // Asset systems often export a row for each item, and that person still has to count only once.
 fn Setup.merge(edit self, later: Setup, row: Row) {
+  claim fails == (later.profile != old @profile)
+  claim @person == old @person and @profile == old @profile
+  claim if succeeds {
+    every item: Name {
+      @items.has(item) == ((old @items).has(item) or later.items.has(item))
+    }
+  }
+
   if later.profile != @profile {
     fail row.mistake("{row.cell("person")} has another role, team or site in an earlier row")
   }
