@@ -29,6 +29,16 @@ pub fn Desk.new(
 ) -> Desk {
   proved require people.has_each_person_once(setups)
 
+  // Every settled colleague is kept, and the rest of the input is kept as it's given.
+  claim identical(
+    result.colleagues.setups,
+    (old setups).filter(setup => not peers.is_pending(setup.person, old requests)),
+  )
+  claim result.left_out == (old setups).count(setup => peers.is_pending(setup.person, old requests))
+  claim identical(result.requests, old requests)
+  claim identical(result.catalog, old items) and identical(result.names, old names)
+  claim result.policy == policy and result.today == today
+
   setup_count = setups.size
   colleagues = Colleagues(setups, requests)
   left_out = setup_count - colleagues.setups.size
@@ -37,5 +47,10 @@ pub fn Desk.new(
 
 // Returns a review for each request, in the same order.
 pub fn Desk.reviews(self) -> List<Review> {
+  claim result.size == @requests.size
+  claim every at, request in @requests {
+    result[at] == review.review_request(request, @colleagues, @catalog, @policy, @today)
+  }
+
   @requests.map(request => review.review_request(request, @colleagues, @catalog, @policy, @today))
 }
