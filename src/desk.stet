@@ -54,3 +54,29 @@ pub fn Desk.reviews(self) -> List<Review> {
 
   @requests.map(request => review.review_request(request, @colleagues, @catalog, @policy, @today))
 }
+
+// One pending request can't change another's review. A request that's in two lists gets the same
+// review in both, whatever the other requests say. All that matters is whose setups are left out.
+pub proof fn requests_are_not_evidence(
+  names: Names,
+  items: Catalog,
+  setups: List<Setup>,
+  requests: List<Request>,
+  other_requests: List<Request>,
+  policy: Policy,
+  today: time.Date,
+) {
+  require people.has_each_person_once(setups)
+  require every setup in setups {
+    peers.is_pending(setup.person, requests) == peers.is_pending(setup.person, other_requests)
+  }
+
+  claim if Desk(names, items, setups, requests, policy, today).reviews() returns reviews
+      and Desk(names, items, setups, other_requests, policy, today).reviews() returns others {
+    every at, request in requests {
+      every other_at, other in other_requests {
+        if identical(request, other) { reviews[at] == others[other_at] }
+      }
+    }
+  }
+}
