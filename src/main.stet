@@ -52,6 +52,20 @@ fn local_today() -> time.Date {
 }
 
 fn load(options: Options) -> Desk {
+  // The desk is given all that was read, and follows the options.
+  claim before Desk.new(_, given_items, given_setups, given_requests, _, _) {
+    (last catalog.read_catalog returned listed and identical(listed, given_items))
+      and (last people.read_setups returned held and identical(held, given_setups))
+      and (last people.read_requests returned asked and identical(asked, given_requests))
+  }
+
+  claim if succeeds {
+    result.policy.min_peers == options.min_peers
+      and result.policy.common_percent == options.common
+      and result.policy.rare_percent == options.rare
+      and (options.today is none or options.today == result.today)
+  }
+
   // The catalog is read first, so that the report spells items as it does.
   var names = Names()
   items = read_file(options.catalog, text => catalog.read_catalog(text, edit names))
@@ -67,6 +81,22 @@ fn load(options: Options) -> Desk {
 }
 
 fn main() -> u8 {
+  // The report is made from the desk that was loaded, and from that desk's own reviews.
+  claim before report.as_text(shown_desk, shown_reviews) {
+    (last load(_) returned loaded and identical(loaded, shown_desk))
+      and (last Desk.reviews(reviewed) returned found
+        and identical(reviewed, shown_desk)
+        and found == shown_reviews)
+  }
+
+  // It exits with 0 if every request was compared and has no findings, and otherwise with 1, unless
+  // the input or the output failed.
+  claim if result <= 1 {
+    any Desk.reviews(_) returned found {
+      (result == 0) == every one in found { one.scope is not none and one.findings.is_empty() }
+    }
+  }
+
   options = cli.read<Options>("hirecheck") catch e { return cli.report(e) }
   desk = load(options) catch e {
     return io.report(Exit.bad_input.code, "hirecheck: {system.unquoted_line(e.message)}")
