@@ -4,13 +4,18 @@ import ./review { Policy }
 import ./catalog
 
 // There are few values of everything, so that people often match. The last item isn't catalogued.
+// The items are in alphabetical order, but only if case is ignored.
 const item_count = 5
+const all_items: List<Int> = [0, 1, 2, 3, 4]
+const item_names: List<Text> = ["cad", "Dock", "email", "Monitor", "VPN"]
 
 type Small = Int where 0 <= it <= 3
 type Label = a | b | blank
 type PersonNumber = Int where 0 <= it <= 15
-data Person { labels: [Label; 3], has: [Bool; item_count] }
-data Hire { number: PersonNumber, person: Person, days_left: Small }
+type DaysLeft = Int where -2 <= it <= 8
+type Layout = one_row | row_per_item | same_row_twice
+data Person { labels: [Label; 3], has: [Bool; item_count], layout: Layout }
+data Hire { number: PersonNumber, person: Person, days_left: DaysLeft }
 
 // An item only needs later items, so that there's no circle, which the program would refuse.
 data Listing { days: Small, needs: [Bool; 4] }
@@ -29,8 +34,11 @@ fn World.common_percent(self) -> Int { [50, 67, 80, 100][@common] }
 fn World.rare_percent(self) -> Int { [0, 20, 33, 49][@rare] }
 
 fn World.distinct_hires(self) -> List<Hire> {
-  var hires = @hires.sorted_by(hire => hire.number)
-  hires.dedup_by(hire => hire.number)
+  var hires = List<Hire>()
+  for hire in @hires {
+    if not hires.any(earlier => earlier.number == hire.number) { hires.push(hire) }
+  }
+
   hires
 }
 
@@ -101,12 +109,12 @@ fn World.expected_lines(self, hire: Hire) -> List<Text> {
           not is_needed and not is_asked and share is some(s) and s >= F64(@common_percent())
         }
         "rare extra" => is_asked and share is some(s) and s <= F64(@rare_percent())
-        "late" => is_asked and item < 4 and @wait(item) > hire.days_left * 2
+        "late" => is_asked and item < 4 and @wait(item) > hire.days_left
         else => is_asked and item == 4
       }
 
       if applies {
-        lines.push("- {kind} item{item} {holders} of {members.size}")
+        lines.push("- {kind} {item_names[item]} {holders} of {members.size}")
       }
     }
   }
@@ -114,26 +122,50 @@ fn World.expected_lines(self, hire: Hire) -> List<Text> {
   lines
 }
 
-fn item_cell(items: [Int]) -> Text { items.map(item => "item{item}").join(";") }
+// Today is day 0. It's near a month's end, so that dates cross it.
+fn date(day: Int) -> Text {
+  if 28 + day <= 31 { "2027-01-{28 + day}" } else { "2027-02-{(28 + day - 31).zero_pad(2)}" }
+}
 
-fn Person.cells(self) -> Text {
-  labels = @labels.map(label => if label is :blank { "" } else { label.name }).join(",")
-  "{labels},{item_cell([0, 1, 2, 3, 4].filter(item => @has[item]))}"
+fn item_cell(items: [Int]) -> Text { items.map(item => item_names[item]).join(";") }
+
+fn Person.items(self) -> List<Int> { all_items.filter(item => @has[item]) }
+
+// Returns the items that each of this person's rows lists.
+fn Person.rows(self) -> List<List<Int>> {
+  match @layout {
+    :one_row => [@items()]
+    :same_row_twice => [@items(), @items()]
+    :row_per_item => if @items().is_empty() { [[]] } else { @items().map(item => [item]) }
+  }
+}
+
+// Each person comes with the cells that start their rows. Everyone's first row is written before
+// any later one, which is in capitals.
+fn csv_text(heading: Str, people: [(Text, Person)]) -> Text {
+  var first_rows = "", later_rows = ""
+  for (start, person) in people {
+    labels = person.labels.map(label => if label is :blank { "" } else { label.name }).join(",")
+    for at, items in person.rows() {
+      row = "{start},{labels},{item_cell(items)}\n"
+      if at == 0 { first_rows += row } else { later_rows += row.upper_ascii() }
+    }
+  }
+
+  "{heading},role,team,site,items\n{first_rows}{later_rows}"
 }
 
 fn World.report(self) -> Text {
   var items = "item,delivery_days,prerequisites\n"
   for item, listing in @listings {
-    items += "item{item},{listing.days},{item_cell(@needs(item))}\n"
+    items += "{item_names[item]},{listing.days},{item_cell(@needs(item))}\n"
   }
 
-  var setups = "person,role,team,site,items\n"
-  for number, person in @staff { setups += "p{number},{person.cells()}\n" }
-
-  var requests = "person,role,team,site,items,first_day\n"
-  for hire in @distinct_hires() {
-    requests += "P{hire.number},{hire.person.cells()},2027-01-{10 + hire.days_left * 2}\n"
-  }
+  setups = csv_text("person", List.filled_by(@staff.size, at => ("p{at}", @staff[at])))
+  requests = csv_text(
+    "person,first_day",
+    @distinct_hires().map(hire => ("P{hire.number},{date(hire.days_left)}", hire.person)),
+  )
 
   var names = Names()
   loaded_items = catalog.read_catalog(items, edit names)
@@ -145,7 +177,7 @@ fn World.report(self) -> Text {
     rare_percent: @rare_percent(),
   }
 
-  today = time.Date.of(2027, 1, 10) else panic("that's a date")
+  today = time.Date.of(2027, 1, 28) else panic("that's a date")
   desk = Desk(names, loaded_items, loaded_setups, loaded_requests, policy, today)
   as_text(desk, desk.reviews())
 }
