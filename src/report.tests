@@ -1,4 +1,4 @@
-// Compares the report, from CSV text to printed counts, with a slow model of the spec.
+// Compares the whole report, from the CSV text on, with a slow model of the spec.
 import ./names { Names }
 import ./review { Policy }
 import ./catalog
@@ -67,42 +67,57 @@ const groups: List<(Text, List<Int>)> = [
   ("whole company", []),
 ]
 
-fn World.closest_group(self, hire: Person) -> (Text, List<Person>)? {
-  var settled = List<Person>()
+// Returns the staff who have no pending request, each with their number.
+fn World.settled(self) -> List<(Int, Person)> {
+  var settled = List<(Int, Person)>()
   for number, person in @staff {
-    if not @hires.any(other => other.number == number) { settled.push(person) }
+    if not @hires.any(other => other.number == number) { settled.push((number, person)) }
   }
 
+  settled
+}
+
+// Returns the peers, and the lines that say how they were chosen.
+fn World.closest_group(self, hire: Person) -> (List<Person>, Text) {
+  settled = @settled().map(numbered => numbered.1)
+  var too_small = List<Text>()
   for (title, positions) in groups {
     members = settled.filter(other => {
       positions.all(at => hire.labels[at] != :blank and hire.labels[at] == other.labels[at])
     })
 
-    if members.size >= @min_peers() { return (title, members) }
+    if members.size >= @min_peers() {
+      var lines = "  Compared with {members.size.with_noun("peer")}: {title}.\n"
+      if not too_small.is_empty() { lines += "  Widened from: {too_small.join("; ")}.\n" }
+      return (members, lines)
+    }
+
+    too_small.push("{title} ({members.size})")
   }
 
-  none
+  reason = "the whole company has {settled.size.with_noun("current setup")}, "
+    + "and the minimum is {@min_peers()}"
+  ([], "  Not compared with peers: {reason}.\n")
 }
 
-fn World.expected_lines(self, hire: Hire) -> List<Text> {
-  var lines = List<Text>(), members = List<Person>()
-  if @closest_group(hire.person) is some((title, found)) {
-    members = found
-    lines.push("Compared with {members.size.with_noun("peer")}: {title}.")
-  }
+const kinds: List<Text> = [
+  "missing prerequisite",
+  "probable omission",
+  "rare extra",
+  "late",
+  "not in catalog",
+]
 
-  for kind in [
-    "missing prerequisite",
-    "probable omission",
-    "rare extra",
-    "late",
-    "not in catalog",
-  ] {
-    for item in 0..item_count {
+// Returns the kind and the item of each finding.
+fn World.findings(self, hire: Hire) -> List<(Text, Int)> {
+  members = @closest_group(hire.person).0
+  var findings = List<(Text, Int)>()
+  for kind in kinds {
+    for item in all_items {
       holders = members.count(member => member.has[item])
       share = if members.is_empty() { none } else { some(F64(holders * 100) / F64(members.size)) }
       is_asked = hire.person.has[item]
-      is_needed = [0, 1, 2, 3].any(other => hire.person.has[other] and @depends_on(other, item))
+      is_needed = hire.person.items().any(other => @depends_on(other, item))
       applies = match kind {
         "missing prerequisite" => is_needed and not is_asked
         "probable omission" => {
@@ -113,13 +128,125 @@ fn World.expected_lines(self, hire: Hire) -> List<Text> {
         else => is_asked and item == 4
       }
 
-      if applies {
-        lines.push("- {kind} {item_names[item]} {holders} of {members.size}")
-      }
+      if applies { findings.push((kind, item)) }
     }
   }
 
+  findings
+}
+
+fn World.arrival(self, hire: Hire, item: Int) -> Text {
+  if item == 4 { return "delivery time unknown" }
+
+  arrives = "arrives {date(@wait(item))}"
+  if @wait(item) <= hire.days_left { return arrives }
+
+  late = "{arrives}, {(@wait(item) - hire.days_left).with_noun("day")} late"
+  cause = @needs(item).first_where(needed => {
+    @wait(needed) > 0 and @needs(item).all(other => @wait(other) <= @wait(needed))
+  }) else return late
+
+  "{late} (waits {@wait(cause).with_noun("day")} for {item_names[cause]})"
+}
+
+// Names what needs the item directly: the requested items, and then the missing ones.
+fn World.needed_by(self, hire: Hire, item: Int) -> Text {
+  var order = hire.person.items(), at = 0
+  while at < order.size {
+    for needed in @needs(order[at]) { order.push_unique(needed) }
+    at += 1
+  }
+
+  dependents = order.filter(other => @needs(other).has(item)).map(other => item_names[other])
+  if dependents.is_empty() { "" } else { "needed by {dependents.join(", ")}" }
+}
+
+fn World.finding_lines(self, hire: Hire) -> Text {
+  members = @closest_group(hire.person).0
+  rows: List<List<Text>> = @findings(hire).map(((kind, item)) => {
+    note = match kind {
+      "missing prerequisite" => "{@needed_by(hire, item)}; if added, {@arrival(hire, item)}"
+      "probable omission" => "if added, {@arrival(hire, item)}"
+      "rare extra" => @needed_by(hire, item)
+      else => @arrival(hire, item)
+    }
+
+    holders = members.count(member => member.has[item])
+    [kind, item_names[item], "{holders} of {members.size.with_noun("peer")}", note]
+  })
+
+  var lines = ""
+  for row in rows {
+    cells = [0, 1, 2, 3].map(at => row[at].pad_end(rows.map(other => other[at].size).max() else 0))
+    lines += "  - {cells.join("  ").trim_end()}\n"
+  }
+
   lines
+}
+
+fn World.copy_hint(self, hire: Hire) -> Text {
+  findings = @findings(hire)
+  suspects = @settled().filter(((_, person)) => {
+    person.items().any(item => findings.has(("rare extra", item)))
+      and person.likeness(hire.person) >= 0.75
+  })
+
+  closest = suspects.filter(((_, person)) => {
+    suspects.all(((_, other)) => other.likeness(hire.person) <= person.likeness(hire.person))
+  })
+
+  (number, source) = closest.first() else return ""
+  ties = if closest.size > 1 { " or {(closest.size - 1).with_noun("other")} as close" } else { "" }
+  (both, either) = source.overlap(hire.person)
+  "  Possibly copied from p{number} ({source.profile()}){ties}: "
+    + "{both} of {either.with_noun("item")} in common.\n"
+}
+
+// Returns how many items are on both people's lists, and how many are on either.
+fn Person.overlap(self, other: Person) -> (Int, Int) {
+  both = all_items.count(item => @has[item] and other.has[item])
+  (both, all_items.count(item => @has[item] or other.has[item]))
+}
+
+fn Person.likeness(self, other: Person) -> F64 {
+  (both, either) = @overlap(other)
+  F64(both) / F64(either)
+}
+
+fn Person.profile(self) -> Text {
+  blanks = ["no role", "no team", "no site"]
+  [0, 1, 2].map(at => if @labels[at] is :blank { blanks[at] } else { @labels[at].name }).join(", ")
+}
+
+fn World.is_clear(self, hire: Hire) -> Bool {
+  @settled().size >= @min_peers() and @findings(hire).is_empty()
+}
+
+fn World.expected_section(self, hire: Hire) -> Text {
+  // A hire who is in the setups too is spelled as they are there.
+  name = if hire.number < @staff.size { "p{hire.number}" } else { "P{hire.number}" }
+  days = hire.days_left.abs().with_noun("day")
+  distance = match hire.days_left.sign() {
+    1 => "in {days}"
+    0 => "today"
+    else => "{days} ago"
+  }
+
+  "{name} ({hire.person.profile()}), first day {date(hire.days_left)}, {distance}\n"
+    + @closest_group(hire.person).1
+    + if @is_clear(hire) { "  Nothing unusual.\n" } else { @finding_lines(hire) + @copy_hint(hire) }
+}
+
+fn World.expected_report(self) -> Text {
+  hires = @distinct_hires()
+  var text = hires.map(hire => @expected_section(hire) + "\n").join("")
+  text += "Checked {hires.size.with_noun("request")} as of {date(0)}: "
+    + "{hires.count(hire => not @is_clear(hire))} to look at, "
+    + "with {hires.sum(hire => @findings(hire).size).with_noun("finding")}.\n"
+
+  left_out = hires.count(hire => hire.number < @staff.size)
+  if left_out == 0 { return text }
+  text + "Left out {left_out.with_noun("setup")} of people with pending requests.\n"
 }
 
 // Today is day 0. It's near a month's end, so that dates cross it.
@@ -182,21 +309,6 @@ fn World.report(self) -> Text {
   as_text(desk, desk.reviews())
 }
 
-// Returns a section's peer group and findings, without their padding and notes.
-fn conclusions(section: Str) -> List<Text> {
-  section.lines().filter_map(line => {
-    words = line.words().list().join(" ")
-    if words.starts_with("- ") { return words.cut_text(" peer").0 }
-    if words.starts_with("Compared with") { words } else { none }
-  })
-}
-
 test "the report agrees with a plain model" (world: World) {
-  report = world.report()
-  sections = report.split_text("\n\n").list()
-  hires = world.distinct_hires()
-  expect sections.size == hires.size + 1
-  for at, hire in hires {
-    expect conclusions(sections[at]) == world.expected_lines(hire)
-  }
+  expect world.report() == world.expected_report()
 }
