@@ -24,6 +24,8 @@
 7. A prerequisite that the request lacks is always reported.
 
 ## Other rules
+- A file's cells may be separated by commas, semicolons, tabs or bars. Its headings decide which.
+- A file with two columns of the same name is refused, even if neither is used.
 - A blank role, team or site matches nobody, not even another blank.
 - A person's rows have to agree on role, team, site and first day, or the file is refused.
 - The catalog is refused if it repeats an item, names a prerequisite that it doesn't list, has a

@@ -62,3 +62,59 @@ test "a request needs one first day, which exists" {
     request_heading + "Cy,a,b,c,2027-01-18,vpn\nCy,a,b,c,2027-01-19,dock\n"
   ) fails Mistake { line: 3, message: "Cy has another first day in an earlier row" }
 }
+
+test "a cell's lines aren't mistaken for rows with another separator" {
+  expect setups_in(setup_heading + "Ann,a,b,c,\"1;2\n3;4\n5;6\n7;8\"\n") == ["Ann: 1+2+3+4+5+6+7+8"]
+  expect setups_in("person;role;team;site;items\nAnn;a;b;c;\"1, big\n2, big\n3, big\n4, big\"\n")
+    == ["Ann: 1, big+2, big+3, big+4, big"]
+}
+
+test "a missing column is named, whatever the cells hold" {
+  expect setups_in("person,role,team,items\nAnn,a,b,\"1;2\n3;4\n5;6\n7;8\"\n") fails Mistake {
+    line: 1,
+    message: "there's no column \"site\"",
+  }
+}
+
+test "headings may be quoted, but not repeated" {
+  expect setups_in("\"person\";\"role\";\"team\";\"site\";\"items\"\nAnn;a;b;c;1\n") == ["Ann: 1"]
+  expect setups_in("person;role;team;site;items;Items\nAnn;a;b;c;1;2\n") fails Mistake {
+    line: 1,
+    message: "two columns have the same name",
+  }
+
+  expect setups_in("person,role,team,site,\"items\n") fails Mistake {
+    line: 1,
+    message: "a quote isn't closed",
+  }
+}
+
+// Some of the names hold what could be a separator or a quote.
+table Item | spelling: Str {
+  plain    | "vpn"
+  comma    | "dock, big"
+  bar      | "usb|hub"
+  quote    | "27\" screen"
+}
+
+table Gap    | typed: Str {
+  semicolon  | ";"
+  line_break | "\n"
+  both       | " ;\r\n"
+}
+
+test "setups are read as they were written, with any separator" (held: List<List<(Item, Gap)>>) {
+  separator = each(",", ";", "\t", "|")
+  var text = ["role", "items", "team", "person", "site"].join(separator) + "\n"
+  var expected = List<Text>()
+  for at, items in held {
+    cell = items.map(((item, gap)) => item.spelling + gap.typed).join("").replace("\"", "\"\"")
+    text += "a{separator}\"{cell}\"{separator}b{separator}p{at}{separator}c\n"
+
+    var spellings = List<Text>()
+    for (item, _) in items { spellings.push_unique(item.spelling) }
+    expected.push("p{at}: {spellings.join("+")}")
+  }
+
+  expect setups_in(text) == expected
+}

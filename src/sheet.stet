@@ -13,8 +13,8 @@ pub type Row { reader: read csv.Reader }
 // Calls `handle` for each row that isn't blank. The file may have other columns too, in any order.
 pub fn each_row(text: Str, columns: [Str], handle: fn(Row) fails Mistake) {
   {
-    var reader = csv.named_reader(text, csv.guess_separator(text))
-    reader.rename_columns(heading => unicode.name_key(heading).replace(" ", "_"))
+    var reader = csv.named_reader(text, find_separator(text, columns))
+    reader.rename_columns(column_name)
     for column in columns {
       if not reader.names.any(name => name == column) {
         fail Mistake { line: 1, message: "there's no column \"{column}\"" }
@@ -27,6 +27,24 @@ pub fn each_row(text: Str, columns: [Str], handle: fn(Row) fails Mistake) {
   } catch csv.ParseError(e) {
     fail Mistake { line: e.line, message: "{e.kind.message()}" }
   }
+}
+
+fn column_name(heading: Str) -> Text { unicode.name_key(heading).replace(" ", "_") }
+
+// Returns the separator that reveals the most of these columns. Only the headings are looked at,
+// since the lines of a long list of items can pass for rows with another separator.
+fn find_separator(text: Str, columns: [Str]) -> csv.Separator {
+  separators: [csv.Separator; 4] = [',', ';', '\t', '|']
+  separators.max_by(separator => count_columns(text, separator, columns))
+    else panic("there are separators")
+}
+
+fn count_columns(text: Str, separator: csv.Separator, columns: [Str]) -> Int {
+  var reader = csv.reader(text, separator)
+
+  // Quoted headings can't be read with the wrong separator. If none works, each_row says why.
+  _ = reader.next() catch _ { return -1 }
+  columns.count(column => reader.row.any(heading => column_name(heading) == column))
 }
 
 pub fn Row.line(self) -> Int { @reader.line }
