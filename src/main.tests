@@ -117,6 +117,19 @@ test "bad input is refused, with the file's name and no report" with scenarios {
   })
 }
 
+test "each threshold follows its option" with scenarios {
+  with_example(() => {
+    // Four of Quinn's five peers have a headset, and three have a company phone.
+    headset = "probable omission     Headset        4 of 5 peers"
+    expect run_check("--common 80").stdout.contains(headset)
+    expect not run_check("--common 81").stdout.contains(headset)
+
+    phone = "rare extra            Company phone  3 of 5 peers"
+    expect run_check("--rare 60").stdout.contains(phone)
+    expect not run_check("--rare 59").stdout.contains(phone)
+  })
+}
+
 test "thresholds that make no sense are refused" with scenarios {
   with_example(() => {
     outcome =
