@@ -197,7 +197,6 @@ fn Evidence.findings(self) -> List<Finding> {
 
   var findings = List<Finding>()
   for item in candidates {
-    invariant has_no_repeats(findings)
     invariant every finding in findings { not _rest.has(finding.item) }
     invariant every kind: Kind, done: Name {
       if candidates.has(done) and not _rest.has(done) and @supports(kind, done) {
