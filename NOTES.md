@@ -16,12 +16,14 @@
 1. Nothing is called an omission or a rare extra on the word of fewer peers than the minimum.
 2. A new hire is compared with the closest group that is large enough.
 3. A pending request is never evidence, for itself or for another request.
-4. Each finding says exactly how many peers have the item, and how many were compared.
+4. Each finding says exactly how many peers have the item, and how many were compared. A person counts
+   once, however many rows they have.
 5. Every item that most peers have and the request lacks is reported, and so is every requested item
    that few have. Nothing else is called an omission or a rare extra.
 6. A requested item that can't arrive by the first day is always reported, even if a prerequisite is
    the cause.
-7. A prerequisite that the request lacks is always reported.
+7. A prerequisite that the request lacks is always reported, and nothing else is called one.
+8. Every request gets its own review, in which no finding is listed twice.
 
 ## Other rules
 - A file's cells may be separated by commas, semicolons, tabs or bars. Its headings decide which.
@@ -34,6 +36,8 @@
 - An item that's both a missing prerequisite and a probable omission is reported once, as the first.
 - Only requested items are reported as late. For an item to add, the note says when it would arrive.
 - A missing prerequisite is timed as if it were ordered today.
+- "Needed by" names what needs the item directly: the requested items in their order, and then the
+  missing ones. "Waits for" names the slowest direct prerequisite, or in a tie the first listed.
 - Nothing can arrive by a first day that has passed, so all of that request's catalog items are late.
 - The copy hint names the closest setup in the whole company that has one of the rare extras, if at
   least 75% of the items on either list are on both. In a tie, it names the first in the file.

@@ -66,21 +66,36 @@ since its delivery time is unknown.
 
 ## What's proved, and what's tested
 Proved, for any setups, requests and catalog once they've been read:
+- Each of the eight groups has exactly the colleagues that its name says, and a blank matches nobody.
 - The peer group is the closest one with at least the minimum, and no omission or rare extra rests on
-  fewer peers.
-- Anyone with a pending request is left out of the evidence, and nobody else is.
-- Each finding's two counts are exact for that group.
+  fewer peers. Nobody is compared with other jobs while enough colleagues have their role.
+- Anyone with a pending request is left out of the evidence, and nobody else is. So a request's review
+  doesn't depend on what the other requests say, only on whose setups they leave out.
+- Each finding's two counts are exact for that group, and no person is counted twice.
 - Exactly the items that meet the thresholds are called rare extras or omissions, except that a
   missing prerequisite isn't also called an omission. With the default options, a requested item that
   at most one of the peers has is always a rare extra.
-- An item's wait is its own delivery time plus its slowest prerequisite's wait. Exactly the requested
-  catalog items whose wait ends after the first day are called late.
-- No missing prerequisite goes unreported, however indirect.
+- An item in the catalog has its own row's days and prerequisites. Its wait is its own delivery time
+  plus its slowest prerequisite's wait. Exactly the requested catalog items whose wait ends after the
+  first day are called late, and exactly the other requested items are called not in the catalog.
+- Exactly the prerequisites that a request needs and lacks, however indirect, are called missing.
+- No finding is listed twice.
+- Each request gets its own review, in order, under the options' thresholds and any `--today`. Those
+  reviews are what the report is given. An exit code of 0 means that every request was compared and
+  has no findings, and 1 means that one wasn't compared, or has some.
 
-Only tested: reading the files and options, matching names, which people belong to each group, that
-nothing else is called a missing prerequisite, the copy hint, and the report's text and exit code.
-One test compares the printed groups, findings and counts with a plain model, on generated companies.
-Overflow and indexes are checked at run time.
+The proofs start once the CSV rows and the options are parsed, and stop before the report is put into
+words. They cover the runs that finish: overflow and indexes are checked at run time.
+
+Only tested:
+- Reading the files and options, and finding the local date. That includes which spellings are the
+  same name, and that no row of a file is lost.
+- The report's text, with its notes, its "Widened from" counts, the copy hint and the summary.
+- The exit codes 2 and 3.
+
+One test runs generated companies from CSV text to the report, and compares every character with a
+plain model's. They're small, with up to three requests and five items, and include people with
+several rows and first days that have passed.
 
 The time grows with requests times setups. Comparing each of 500 requests with all of 100,000
 colleagues takes about 15 seconds and 250 MB.
