@@ -153,3 +153,29 @@ test "a copy from another team is traced, and a tie is admitted" with scenarios 
     )
   })
 }
+
+test "a hire's early setup is left out, however their name was typed there" with scenarios {
+  with_example(() => {
+    typed = each("İpek  Işık", "İpek\u{a0}Işık", "\u{200e}İpek Işık", "İPEK IŞIK")
+    write_file(
+      "setups",
+      setup_heading + "Al,Chef,Food,Oslo,Email\n{typed},Chef,Food,Oslo,Email;CRM\n",
+    )
+    write_file("requests", request_heading + "İpek Işık,Chef,Food,Oslo,2027-02-01,Email;CRM\n")
+    report = run_check("--min-peers 1").stdout
+    expect report.contains("rare extra  CRM  0 of 1 peer\n")
+    expect report.ends_with("Left out 1 setup of people with pending requests.\n")
+  })
+}
+
+test "a difference that can't be seen doesn't hide an omission" with scenarios {
+  with_example(() => {
+    typed = each("Company  phone", "Company\u{a0}phone", "Company phone\u{200b}")
+    write_file(
+      "setups",
+      setup_heading + "Al,Chef,Food,Oslo,Company phone\nBo,Chef,Food,Oslo,{typed}\n",
+    )
+    write_file("requests", request_heading + "Cy,Chef,Food,Oslo,2027-02-01,\n")
+    expect run_check("--min-peers 2").stdout.contains("omission  Company phone  2 of 2 peers")
+  })
+}
