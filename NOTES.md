@@ -28,6 +28,7 @@
 ## Other rules
 - A file's cells may be separated by commas, semicolons, tabs or bars. Its headings decide which.
 - A file with two columns of the same name is refused, even if neither is used.
+- Since case doesn't matter, the Turkish i and ı count as one letter: both can be written I.
 - A blank role, team or site matches nobody, not even another blank.
 - A person's rows have to agree on role, team, site and first day, or the file is refused.
 - The catalog is refused if it repeats an item, names a prerequisite that it doesn't list, has a

@@ -41,9 +41,10 @@ Three UTF-8 CSV files with headings. Columns may come in any order, and others a
 | `--setups` | `person`, `role`, `team`, `site`, `items` |
 | `--catalog` | `item`, `delivery_days`, `prerequisites` |
 
-Separate the items in a cell with semicolons or line breaks. Case, and spaces around a name, don't
-matter. A person may have several rows, such as one for each item, so **`person` has to tell people
-apart**: use an e-mail address or a staff number if two share a name.
+Separate the items in a cell with semicolons or line breaks. In a name, case, extra spaces and
+invisible marks don't matter, but accents and punctuation do. A person may have several rows, such as
+one for each item, so **`person` has to tell people apart**: use an e-mail address or a staff number
+if two share a name.
 
 ## How it decides
 The peers are the first of these groups that has enough people:

@@ -1,7 +1,7 @@
 // Gives a number to each name in the input, so that the rules never depend on how it was typed.
 import unicode
 
-// Two names of one kind are equal if they differ only in case or in the spaces around them.
+// Two names of one kind are equal if they have the same `matching_key`.
 pub type Name = distinct Int
 
 // Each kind has its own names, so the team "Design" doesn't lend its spelling to the role "design".
@@ -11,17 +11,27 @@ pub type Names { numbers: Map<(NameKind, Text), Name> = Map(), spellings: List<T
 
 pub fn Names.new() -> Names { Names {} }
 
+// Returns what's left of a name when case, invisible marks and the kind and number of its spaces
+// are ignored.
+pub fn matching_key(typed: Str) -> Text {
+  var visible = ""
+  for char in typed.chars {
+    if not unicode.is_default_ignorable(char) { visible.push_char(char) }
+  }
+
+  // I is the capital of i, but in Turkish of ı, while İ is that of i. So all four are one letter.
+  unicode.name_key(unicode.words(visible).join(" ")).replace("ı", "i").replace("i\u{307}", "i")
+}
+
 // Returns none if the text is blank.
 pub fn Names.intern(edit self, kind: NameKind, typed: Str) -> Name? {
-  spelling = unicode.trim(typed)
-  if spelling.is_empty() { return none }
-
-  key = (kind, unicode.name_key(spelling))
+  key = (kind, matching_key(typed))
+  if key.1.is_empty() { return none }
   if @numbers.get(key) is some(known) { return known }
 
   name = Name(@spellings.size)
   @numbers[key] = name
-  @spellings.push(spelling)
+  @spellings.push(unicode.trim(typed))
   name
 }
 
@@ -39,5 +49,5 @@ test "case and surrounding spaces don't matter, and the first spelling is kept" 
 
 test "blank text isn't a name" {
   var names = Names()
-  expect names.intern(:team, each("", " \t")) is none
+  expect names.intern(:team, each("", " \t", "\u{200b}")) is none
 }

@@ -4,7 +4,7 @@ import time
 import unicode
 import ./copying
 import ./desk { Desk }
-import ./names { Name }
+import ./names { Name, matching_key }
 import ./peers { Scope }
 import ./people { Request, Setup }
 import ./review { Finding, Kind, Review }
@@ -120,7 +120,7 @@ fn summary(desk: Desk, reviews: [Review]) -> Text {
 fn explain(desk: Desk, request: Request, review: Review) -> List<(Finding, Text)> {
   dependents = desk.catalog.dependents(request.setup.items)
   findings = review.findings.sorted_by(finding => {
-    (Int(finding.kind), unicode.name_key(desk.names.spelling(finding.item)))
+    (Int(finding.kind), matching_key(desk.names.spelling(finding.item)))
   })
 
   findings.map(finding => (finding, note(desk, request, finding, dependents)))

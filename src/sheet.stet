@@ -1,7 +1,7 @@
 // Reads the rows of a CSV file that a person keeps, and says where a mistake is.
 import csv
 import unicode
-import ./names { Name, NameKind, Names }
+import ./names { Name, NameKind, Names, matching_key }
 
 pub data Mistake { line: Int, message: Text }
 
@@ -29,7 +29,7 @@ pub fn each_row(text: Str, columns: [Str], handle: fn(Row) fails Mistake) {
   }
 }
 
-fn column_name(heading: Str) -> Text { unicode.name_key(heading).replace(" ", "_") }
+fn column_name(heading: Str) -> Text { matching_key(heading).replace(" ", "_") }
 
 // Returns the separator that reveals the most of these columns. Only the headings are looked at,
 // since the lines of a long list of items can pass for rows with another separator.
