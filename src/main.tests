@@ -179,3 +179,14 @@ test "a difference that can't be seen doesn't hide an omission" with scenarios {
     expect run_check("--min-peers 2").stdout.contains("omission  Company phone  2 of 2 peers")
   })
 }
+
+test "the headings of a second export aren't counted as a colleague" with scenarios {
+  with_example(() => {
+    first = setup_heading + "Al,Rep,Sales,Rome,Email\nBo,Rep,Sales,Rome,Email\n"
+    second = setup_heading + "Cy,Rep,Sales,Rome,Email\nDi,Rep,Sales,Rome,Email\n"
+    write_file("setups", first + second)
+    write_file("requests", request_heading + "Ed,Chef,Food,Oslo,2027-02-01,CRM\n")
+    expect run_check()
+      == refusal("setups: line 4: these are headings again, and a file can only have one set")
+  })
+}
