@@ -1,0 +1,44 @@
+const columns: [Str; 3] = ["person", "role", "items"]
+
+fn rows_in(text: Str) -> List<Text> {
+  var rows = List<Text>()
+  each_row(text, columns, row => rows.push(columns.map(column => row.cell(column)).join(" ")))
+  rows
+}
+
+// Some cells look like a heading, but no row has them all.
+type Cell = ann | role | items
+type Position = Int where 0 <= it <= 3
+
+// An export has these columns in any order, and one that isn't used.
+data Export {
+  order: [Position; 4],
+  has_byte_order_mark: Bool,
+  in_capitals: Bool,
+  rows: List<[Cell; 3]>,
+}
+
+fn Export.lines(self, separator: Str) -> List<Text> {
+  order = [0, 1, 2, 3].sorted_by(column => @order[column])
+  headings = order.map(column => columns.get(column) else "note").join(separator)
+  mark = if @has_byte_order_mark { "\u{feff}" } else { "" }
+  var lines: List<Text> = [mark + if @in_capitals { headings.upper_ascii() } else { headings }]
+  for row in @rows {
+    lines.push(order.map(column => row.get(column)?.name else "").join(separator))
+  }
+
+  lines
+}
+
+fn Export.expected(self) -> List<Text> { @rows.map(row => row.map(cell => cell.name).join(" ")) }
+
+test "an export is read, but two in one file are refused" (first: Export, second: Export) {
+  separator = each(",", ";", "\t", "|")
+  expect rows_in(first.lines(separator).join("\n")) == first.expected()
+
+  joined = (first.lines(separator) + second.lines(separator)).join("\n")
+  expect rows_in(joined) fails Mistake {
+    line: first.rows.size + 2,
+    message: "these are headings again, and a file can only have one set",
+  }
+}
