@@ -22,7 +22,15 @@ pub fn each_row(text: Str, columns: [Str], handle: fn(Row) fails Mistake) {
     }
 
     while reader.next() {
-      if not reader.row.all(cell => unicode.trim(cell).is_empty()) { handle(Row { reader }) }
+      if reader.row.all(cell => unicode.trim(cell).is_empty()) { continue }
+
+      // Two files were joined. Skipping the row isn't safe, since their columns may differ.
+      row = Row { reader }
+      if count_named(reader.row, columns) == columns.size {
+        fail row.mistake("these are headings again, and a file can only have one set")
+      }
+
+      handle(row)
     }
   } catch csv.ParseError(e) {
     fail Mistake { line: e.line, message: "{e.kind.message()}" }
@@ -44,7 +52,13 @@ fn count_columns(text: Str, separator: csv.Separator, columns: [Str]) -> Int {
 
   // Quoted headings can't be read with the wrong separator. If none works, each_row says why.
   _ = reader.next() catch _ { return -1 }
-  columns.count(column => reader.row.any(heading => column_name(heading) == column))
+  count_named(reader.row, columns)
+}
+
+// Returns how many of the columns have their heading among these cells.
+fn count_named(cells: [Text], columns: [Str]) -> Int {
+  headings = cells.map(cell => column_name(cell))
+  columns.count(column => headings.any(heading => heading == column))
 }
 
 pub fn Row.line(self) -> Int { @reader.line }
