@@ -14,6 +14,8 @@ pub fn Names.new() -> Names { Names {} }
 // Returns what's left of a name when case, invisible marks and the kind and number of its spaces
 // are ignored.
 pub fn matching_key(typed: Str) -> Text {
+  if typed.is_ascii() { return unicode.words(typed).join(" ").lower_ascii() }  // This is for speed.
+
   var visible = ""
   for char in typed.chars {
     if not unicode.is_default_ignorable(char) { visible.push_char(char) }
