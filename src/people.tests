@@ -185,3 +185,15 @@ test "a heading is found however it's spaced" (space: Space, unseen: Unseen) {
   heading = "person,role,team,site,FIRST{space.typed}day{unseen.typed},items\n"
   expect requests_in(heading + "Cy,a,b,c,2027-01-18,vpn\n") == ["2027-01-18 Cy: vpn"]
 }
+
+test "a line of spaces is blank, and so is an empty row above the headings" {
+  expect setups_in(setup_heading + "Ann,a,b,c,vpn\n  \n") == ["Ann: vpn"]
+  expect setups_in(",,,,\n" + setup_heading + "Ann,a,b,c,vpn\n") == ["Ann: vpn"]
+}
+
+test "a missing column is reported at the line of the headings" {
+  expect setups_in("\n\nperson,role,team,items\n") fails Mistake {
+    line: 3,
+    message: "there's no column \"site\"",
+  }
+}
