@@ -42,3 +42,56 @@ test "an export is read, but two in one file are refused" (first: Export, second
     message: "these are headings again, and a file can only have one set",
   }
 }
+
+type Blank = empty | spaces | empty_cells | cells_of_spaces
+type Flaw = nothing | missing_column | short_row | long_row
+
+fn Blank.line(self, separator: Str) -> Text {
+  match self {
+    :empty => ""
+    :spaces => " \t\u{a0}"
+    :empty_cells => separator.repeat(3)
+    :cells_of_spaces => " {separator} "
+  }
+}
+
+test "blank lines change nothing but the line of a mistake" (
+  export: Export,
+  blanks: List<(Position, Blank)>,
+  flaw: Flaw,
+) {
+  separator = each(",", ";", "\t", "|")
+  var lines = export.lines(separator)
+  match flaw {
+    :nothing => {}
+    :missing_column => lines[0] = lines[0].lower_ascii().replace("role", "job")
+    :short_row => lines.push("ann{separator}ann{separator}ann")
+    :long_row => lines.push("ann{separator}".repeat(4) + "ann")
+  }
+
+  // Each blank goes before the line at its position, or at the end.
+  var padded = List<Text>(), numbers = List<Int>()
+  for at, line in lines + [""] {
+    for (before, blank) in blanks {
+      if min(before, lines.size) == at { padded.push(blank.line(separator)) }
+    }
+
+    padded.push(line)
+    numbers.push(padded.size)
+  }
+
+  text = padded.join("\n")
+  if flaw is :nothing {
+    expect rows_in(text) == export.expected()
+  } else if flaw is :missing_column {
+    expect mistake_in(text) == "line {numbers[0]}: there's no column \"role\""
+  } else {
+    expect mistake_in(text)
+      == "line {numbers[lines.size - 1]}: a row has a different number of cells than the header"
+  }
+}
+
+fn mistake_in(text: Str) -> Text {
+  _ = rows_in(text) catch e { return "line {e.line}: {e.message}" }
+  "no mistake"
+}
