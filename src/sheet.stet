@@ -8,24 +8,21 @@ pub data Mistake { line: Int, message: Text }
 // Separates the items that are listed in one cell.
 pub const item_separators = ascii_set(";\r\n")
 
-pub type Row { reader: read csv.Reader }
+pub type Row { reader: read csv.Reader, headings: [Text] }
 
-// Calls `handle` for each row that isn't blank. The file may have other columns too, in any order.
+// Calls `handle` for each row below the headings that isn't blank. The file may have other columns
+// too, in any order.
 pub fn each_row(text: Str, columns: [Str], handle: fn(Row) fails Mistake) {
   {
-    var reader = csv.named_reader(text, find_separator(text, columns))
-    reader.rename_columns(column_name)
-    for column in columns {
-      if not reader.names.any(name => name == column) {
-        fail Mistake { line: 1, message: "there's no column \"{column}\"" }
+    var reader = csv.reader(text, find_separator(text, columns))
+    headings = read_headings(edit reader, columns)
+    while next_filled_row(edit reader) {
+      row = Row { reader, headings }
+      if reader.row.size != headings.size {
+        fail row.mistake("a row has a different number of cells than the header")
       }
-    }
-
-    while reader.next() {
-      if reader.row.all(cell => unicode.trim(cell).is_empty()) { continue }
 
       // Two files were joined. Skipping the row isn't safe, since their columns may differ.
-      row = Row { reader }
       if count_named(reader.row, columns) == columns.size {
         fail row.mistake("these are headings again, and a file can only have one set")
       }
@@ -35,6 +32,36 @@ pub fn each_row(text: Str, columns: [Str], handle: fn(Row) fails Mistake) {
   } catch csv.ParseError(e) {
     fail Mistake { line: e.line, message: "{e.kind.message()}" }
   }
+}
+
+// Moves to the next row that isn't blank, or returns false if there's none. csv.named_reader won't
+// do, since it takes a line of spaces for a short row, or for the headings.
+fn next_filled_row(edit reader: csv.Reader) -> Bool {
+  while reader.next() {
+    if not reader.row.all(cell => unicode.trim(cell).is_empty()) { return true }
+  }
+
+  false
+}
+
+fn read_headings(edit reader: csv.Reader, columns: [Str]) -> List<Text> {
+  headings = if next_filled_row(edit reader) {
+    reader.row.map(cell => column_name(cell))
+  } else {
+    []
+  }
+
+  if headings.any(name => name != "" and headings.count(other => other == name) > 1) {
+    fail Mistake { line: reader.line, message: "two columns have the same name" }
+  }
+
+  for column in columns {
+    if not headings.any(heading => heading == column) {
+      fail Mistake { line: reader.line, message: "there's no column \"{column}\"" }
+    }
+  }
+
+  headings
 }
 
 fn column_name(heading: Str) -> Text { matching_key(heading).replace(" ", "_") }
@@ -51,7 +78,7 @@ fn count_columns(text: Str, separator: csv.Separator, columns: [Str]) -> Int {
   var reader = csv.reader(text, separator)
 
   // Quoted headings can't be read with the wrong separator. If none works, each_row says why.
-  _ = reader.next() catch _ { return -1 }
+  _ = next_filled_row(edit reader) catch _ { return -1 }
   count_named(reader.row, columns)
 }
 
@@ -66,7 +93,9 @@ pub fn Row.line(self) -> Int { @reader.line }
 pub fn Row.mistake(self, message: Str) -> Mistake { Mistake { line: @line(), message } }
 
 pub fn Row.cell(self, column: Str) -> Str {
-  unicode.trim(@reader.get(column) else panic("each_row was told of every column"))
+  at = @headings.find_where(heading => heading == column)
+    else panic("each_row was told of every column")
+  unicode.trim(@reader.row[at])
 }
 
 // Returns the name in the column that's called after its kind, or none if the cell is blank.
