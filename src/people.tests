@@ -197,3 +197,7 @@ test "a missing column is reported at the line of the headings" {
     message: "there's no column \"site\"",
   }
 }
+
+test "columns that aren't used may share a heading" {
+  expect setups_in("person,Note,role,team,site,items,Note\nAnn,x,a,b,c,vpn,y\n") == ["Ann: vpn"]
+}
