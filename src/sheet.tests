@@ -95,3 +95,26 @@ fn mistake_in(text: Str) -> Text {
   _ = rows_in(text) catch e { return "line {e.line}: {e.message}" }
   "no mistake"
 }
+
+type Heading = blank | note | cost | role
+
+test "only a needed column can't be repeated" (export: Export, added: List<Heading>) {
+  var text = ""
+  for at, line in export.lines(",") {
+    cells = added.map(heading => if at > 0 {
+      "x"
+    } else if heading is :blank {
+      " "
+    } else {
+      heading.name
+    })
+
+    text += ([line] + cells).join(",") + "\n"
+  }
+
+  if added.has(:role) {
+    expect mistake_in(text) == "line 1: two columns have the same name"
+  } else {
+    expect rows_in(text) == export.expected()
+  }
+}
