@@ -29,7 +29,7 @@
 - A file's cells may be separated by commas, semicolons, tabs or bars. Its headings decide which.
 - Lines with only spaces or empty cells are skipped, even above the headings.
 - A file with a second row of headings, as when two exports are joined, is refused.
-- A file with two columns of the same name is refused, even if neither is used.
+- A file with two columns of the same name is refused if that column is a needed one.
 - Since case doesn't matter, the Turkish i and ı count as one letter: both can be written I.
 - A blank role, team or site matches nobody, not even another blank.
 - A person's rows have to agree on role, team, site and first day, or the file is refused.

@@ -51,13 +51,11 @@ fn read_headings(edit reader: csv.Reader, columns: [Str]) -> List<Text> {
     []
   }
 
-  if headings.any(name => name != "" and headings.count(other => other == name) > 1) {
-    fail Mistake { line: reader.line, message: "two columns have the same name" }
-  }
-
   for column in columns {
-    if not headings.any(heading => heading == column) {
-      fail Mistake { line: reader.line, message: "there's no column \"{column}\"" }
+    match headings.count(heading => heading == column) {
+      0 => fail Mistake { line: reader.line, message: "there's no column \"{column}\"" }
+      1 => {}
+      else => fail Mistake { line: reader.line, message: "two columns have the same name" }
     }
   }
 
