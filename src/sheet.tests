@@ -6,6 +6,11 @@ fn rows_in(text: Str) -> List<Text> {
   rows
 }
 
+fn mistake_in(text: Str) -> Text {
+  _ = rows_in(text) catch e { return "line {e.line}: {e.message}" }
+  "no mistake"
+}
+
 // Some cells look like a heading, but no row has them all.
 type Cell = ann | role | items
 type Position = Int where 0 <= it <= 3
@@ -37,10 +42,8 @@ test "an export is read, but two in one file are refused" (first: Export, second
   expect rows_in(first.lines(separator).join("\n")) == first.expected()
 
   joined = (first.lines(separator) + second.lines(separator)).join("\n")
-  expect rows_in(joined) fails Mistake {
-    line: first.rows.size + 2,
-    message: "these are headings again, and a file can only have one set",
-  }
+  expect mistake_in(joined)
+    == "line {first.rows.size + 2}: these are headings again, and a file can only have one set"
 }
 
 type Blank = empty | spaces | empty_cells | cells_of_spaces
@@ -89,11 +92,6 @@ test "blank lines change nothing but the line of a mistake" (
     expect mistake_in(text)
       == "line {numbers[lines.size - 1]}: a row has a different number of cells than the header"
   }
-}
-
-fn mistake_in(text: Str) -> Text {
-  _ = rows_in(text) catch e { return "line {e.line}: {e.message}" }
-  "no mistake"
 }
 
 type Heading = blank | note | cost | role
