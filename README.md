@@ -85,12 +85,15 @@ Proved, for any setups, requests and catalog once they've been read:
   reviews are what the report is given. An exit code of 0 means that every request was compared and
   has no findings, and 1 means that one wasn't compared, or has some.
 
-The proofs start once the CSV rows and the options are parsed, and stop before the report is put into
-words. They cover the runs that finish: overflow and indexes are checked at run time.
+The proofs start once the rows have been gathered into people and catalog items, and stop before the
+report is put into words. They cover the runs that finish: overflow and indexes are checked at run
+time.
 
 Only tested:
-- Reading the files and options, and finding the local date. That includes which spellings are the
-  same name, and that no row of a file is lost.
+- Reading the files and options, and finding the local date. That includes that each file is used for
+  what its option says, and that every row reaches its person or the catalog.
+- Which spellings are the same name. Someone whose name is spelled in two ways is two people to the
+  proofs, so a new hire's own setup can then count as evidence.
 - The report's text, with its notes, its "Widened from" counts, the copy hint and the summary.
 - The exit codes 2 and 3.
 
