@@ -11,6 +11,23 @@
   check, since we take "pending" to mean that nothing has been ordered.
 - **What if a new hire is also among the current setups?** That setup may only be the request,
   entered early, so it's left out altogether. Their request is checked as it's written.
+- **Should a wider group keep the closer peers?** It doesn't always. Going from "same role and team"
+  to "same role and site" drops teammates at other sites, so an item that all four of them have can
+  be a rare extra, "0 of 5 peers". Groups that only grow would keep them, but would be larger.
+- **Should the report list the setups' items that aren't in the catalog?** It doesn't. So a typo, or
+  "Laptop, CAD" with a comma for a semicolon, lowers a count and can hide an omission with no
+  warning. A list would show those, along with every retired item.
+- **Is there a staff number to match people by?** We match by `person`, where O'Neil and O’Neil, or
+  Zoe and Zoë, are two people. A hire's early setup under the other spelling counts as evidence.
+- **Is someone with no items a peer?** We count them. If a blank means "not recorded", they hide
+  omissions: an item that five people have, beside two blanks, is only 5 of 7.
+- **Are the files exported, or typed by hand?** We assume exported, and follow CSV's rules for quotes.
+  An unquoted inch mark, as in 27" monitor, refuses the file. A quote that opens a cell runs to the
+  next one, so ditto marks (") in a notes column swallow the second row with no warning. Refusing
+  line breaks in cells would catch that, but would also refuse valid lists of items and notes.
+- **Will thousands of hires be compared with a very large group at once?** We assume not. Each is
+  counted afresh, so 3,000 hires against all of 100,000 colleagues take a minute. Hires with the same
+  role, team and site could share one count.
 
 ## Rules that must always hold
 1. Nothing is called an omission or a rare extra on the word of fewer peers than the minimum.
