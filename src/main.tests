@@ -190,3 +190,70 @@ test "the headings of a second export aren't counted as a colleague" with scenar
       == refusal("setups: line 4: these are headings again, and a file can only have one set")
   })
 }
+
+const small_catalog = "item,delivery_days,prerequisites\nLaptop,3,\nVPN,1,\nCAD,2,\n"
+const noted_request_heading = "person,role,team,site,first_day,items,note\n"
+const five_engineers = """
+  Dana,Engineer,Core,Oslo,Laptop;VPN
+  Erik,Engineer,Core,Oslo,Laptop;VPN
+  Farah,Engineer,Core,Oslo,Laptop;VPN
+  Gil,Engineer,Core,Oslo,Laptop;VPN
+  Hana,Engineer,Core,Oslo,Laptop;VPN
+
+  """
+
+// Five engineers have a laptop and VPN, and nobody has a pending request.
+fn with_engineers(scene: fn()) {
+  with_example(() => {
+    write_file("catalog", small_catalog)
+    write_file("setups", setup_heading + five_engineers)
+    write_file("requests", request_heading)
+    scene()
+  })
+}
+
+test "ditto marks refuse any of the three files, so that no row is lost" with scenarios {
+  with_engineers(() => {
+    message = "a cell looks like rows joined by ditto marks, so write out what they stand for"
+    requests = "Ann,Engineer,Core,Oslo,2027-02-01,Laptop;VPN,rush\n"
+      + "Bo,Engineer,Core,Oslo,2027-02-01,Laptop;VPN,\"\n"
+      + "Cy,Engineer,Core,Oslo,2027-01-09,Laptop,\"\n"
+    write_file("requests", noted_request_heading + requests)
+    expect run_check() == refusal("requests: line 3: {message}")
+
+    setups = "Ivo,\",\",\",Laptop;VPN\nJo,\",\",\",Laptop;CAD\n"
+    write_file("setups", setup_heading + five_engineers + setups)
+    expect run_check() == refusal("setups: line 7: {message}")
+
+    write_file("catalog", small_catalog + "Dock,\",\nMonitor,\",\n")
+    expect run_check() == refusal("catalog: line 5: {message}")
+  })
+}
+
+test "lists and notes of several lines are read, and so are quoted ditto marks" with scenarios {
+  with_engineers(() => {
+    requests = "Ann,Engineer,Core,Oslo,2027-02-01,\"\nLaptop\nVPN\n\","
+      + "\"Rush, please,\nand ring Dana, Erik, Farah, Gil, Hana, or Ivo,\"\n"
+      + "Bo,Engineer,Core,Oslo,2027-02-01,Laptop;VPN,\"\"\"\"\n"
+      + "Cy,Engineer,Core,Oslo,2027-01-09,Laptop,\"\"\"\"\n"
+    write_file("requests", noted_request_heading + requests)
+    expected = """
+      Ann (Engineer, Core, Oslo), first day 2027-02-01, in 24 days
+        Compared with 5 peers: same role, team and site.
+        Nothing unusual.
+
+      Bo (Engineer, Core, Oslo), first day 2027-02-01, in 24 days
+        Compared with 5 peers: same role, team and site.
+        Nothing unusual.
+
+      Cy (Engineer, Core, Oslo), first day 2027-01-09, in 1 day
+        Compared with 5 peers: same role, team and site.
+        - probable omission  VPN     5 of 5 peers  if added, arrives 2027-01-09
+        - late               Laptop  5 of 5 peers  arrives 2027-01-11, 2 days late
+
+      Checked 3 requests as of 2027-01-08: 1 to look at, with 2 findings.
+
+      """
+    expect run_check() == CommandResult { exit_code: 1, stdout: expected }
+  })
+}
