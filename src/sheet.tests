@@ -116,3 +116,71 @@ test "only a needed column can't be repeated" (export: Export, added: List<Headi
     expect rows_in(text) == export.expected()
   }
 }
+
+const ditto_message =
+  "a cell looks like rows joined by ditto marks, so write out what they stand for"
+
+test "a pair of ditto marks in any two rows refuses the file" (
+  export: Export,
+  between: List<[Cell; 3]>,
+  upper: Position,
+  lower: Position,
+) {
+  separator = each(",", ";", "\t", "|")
+  plain: List<[Cell; 3]> = [[:ann, :ann, :ann]]
+  rows = export.rows + plain + between + plain + export.rows
+  var lines = Export { ..export, rows }.lines(separator)
+  first = export.rows.size + 1
+  for (at, column) in [(first, upper), (first + between.size + 1, lower)] {
+    var cells: List<Text> = lines[at].split_text(separator).map(cell => "{cell}")
+    cells[column] = "\""
+    lines[at] = cells.join(separator)
+  }
+
+  // Marks on either side of one line break enclose no separator, but leave too many cells.
+  message = if upper == 3 and lower == 0 and between.is_empty() {
+    "a row has a different number of cells than the header"
+  } else {
+    ditto_message
+  }
+
+  expect mistake_in(lines.join(each("\n", "\r\n"))) == "line {first + 1}: {message}"
+}
+
+test "ditto marks can't hide a row in the headings, or in a row that looks blank" {
+  expect mistake_in("person;role;items;\"\nann;ann;ann;\"\n") == "line 1: {ditto_message}"
+  expect mistake_in("person\trole\titems\n\"\t\t\n\"\t\t\n") == "line 2: {ditto_message}"
+}
+
+type Piece = word | space | quote | other_separator | separator | line_feed | carriage_return
+
+fn Piece.typed(self, separator: Str) -> Text {
+  match self {
+    :word => "é"
+    :space => " "
+    :quote => "\"\""
+    :other_separator => if separator == "," { ";" } else { "," }
+    :separator => separator
+    :line_feed => "\n"
+    :carriage_return => "\r"
+  }
+}
+
+test "a quoted cell is read as it's written, unless it has the shape of joined rows" (
+  pieces: List<Piece>,
+) {
+  separator = each(",", ";", "\t", "|")
+  cell = pieces.map(piece => piece.typed(separator)).join("")
+  text = "{columns.join(separator)}\nann{separator}ann{separator}\"{cell}\"\n"
+  is_joined = pieces.has(:separator)
+    and (pieces.has(:line_feed) or pieces.has(:carriage_return))
+    and [pieces[0], pieces[pieces.size - 1]].all(end => {
+      end is :separator | :line_feed | :carriage_return
+    })
+
+  if is_joined {
+    expect mistake_in(text) == "line 2: {ditto_message}"
+  } else {
+    expect rows_in(text) == ["ann ann {cell.replace("\"\"", "\"").trim()}"]
+  }
+}
