@@ -21,10 +21,6 @@
   Zoe and Zoë, are two people. A hire's early setup under the other spelling counts as evidence.
 - **Is someone with no items a peer?** We count them. If a blank means "not recorded", they hide
   omissions: an item that five people have, beside two blanks, is only 5 of 7.
-- **Are the files exported, or typed by hand?** We assume exported, and follow CSV's rules for quotes.
-  An unquoted inch mark, as in 27" monitor, refuses the file. A quote that opens a cell runs to the
-  next one, so ditto marks (") in a notes column swallow the second row with no warning. Refusing
-  line breaks in cells would catch that, but would also refuse valid lists of items and notes.
 - **Will thousands of hires be compared with a very large group at once?** We assume not. Each is
   counted afresh, so 3,000 hires against all of 100,000 colleagues take a minute. Hires with the same
   role, team and site could share one count.
@@ -41,9 +37,13 @@
    the cause.
 7. A prerequisite that the request lacks is always reported, and nothing else is called one.
 8. Every request gets its own review, in which no finding is listed twice.
+9. A pair of ditto marks, each alone in its cell, never makes a row vanish: the file is refused.
 
 ## Other rules
 - A file's cells may be separated by commas, semicolons, tabs or bars. Its headings decide which.
+- Quotes follow CSV's rules, so an unquoted inch mark, as in 27" monitor, refuses the file.
+- The rule for ditto marks covers every cell, even in the headings or an unused column. Marks that
+  break another of CSV's rules instead, as a single one does, are refused with that rule's message.
 - Lines with only spaces or empty cells are skipped, even above the headings.
 - A file with a second row of headings, as when two exports are joined, is refused.
 - A file with two columns of the same name is refused if that column is a needed one.

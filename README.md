@@ -46,6 +46,14 @@ invisible marks don't matter, but accents and punctuation do. A person may have 
 one for each item, so **`person` has to tell people apart**: use an e-mail address or a staff number
 if two share a name.
 
+**Ditto marks (") refuse a file,** since CSV takes a pair of them for the quotes around one long cell,
+and a row would be lost. The rule is that a cell is refused if its text holds both a line break and
+the file's separator, and also both begins and ends with one or the other. Other cells of several
+lines are read. The input can't always settle what was meant, so the rule has a limit each way:
+- A real list or note of that shape is refused too. Begin or end it with a word.
+- A mark is only recognized if it's alone in its cell. With a space or other text after the first
+  mark, or before the second, the rows can still be read as one, with no warning.
+
 ## How it decides
 The peers are the first of these groups that has enough people:
 

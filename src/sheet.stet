@@ -7,6 +7,7 @@ pub data Mistake { line: Int, message: Text }
 
 // Separates the items that are listed in one cell.
 pub const item_separators = ascii_set(";\r\n")
+const line_breaks = ascii_set("\r\n")
 
 pub type Row { reader: read csv.Reader, headings: [Text] }
 
@@ -14,9 +15,10 @@ pub type Row { reader: read csv.Reader, headings: [Text] }
 // too, in any order.
 pub fn each_row(text: Str, columns: [Str], handle: fn(Row) fails Mistake) {
   {
-    var reader = csv.reader(text, find_separator(text, columns))
-    headings = read_headings(edit reader, columns)
-    while next_filled_row(edit reader) {
+    separator = find_separator(text, columns)
+    var reader = csv.reader(text, separator)
+    headings = read_headings(edit reader, separator, columns)
+    while next_filled_row(edit reader, separator) {
       row = Row { reader, headings }
       if reader.row.size != headings.size {
         fail row.mistake("a row has a different number of cells than the header")
@@ -36,16 +38,36 @@ pub fn each_row(text: Str, columns: [Str], handle: fn(Row) fails Mistake) {
 
 // Moves to the next row that isn't blank, or returns false if there's none. csv.named_reader won't
 // do, since it takes a line of spaces for a short row, or for the headings.
-fn next_filled_row(edit reader: csv.Reader) -> Bool {
+fn next_filled_row(edit reader: csv.Reader, separator: csv.Separator) -> Bool {
   while reader.next() {
-    if not reader.row.all(cell => unicode.trim(cell).is_empty()) { return true }
+    // This comes first, since rows that were joined can also pass for headings or a blank row.
+    if reader.row.any(cell => looks_like_joined_rows(cell, separator)) {
+      fail Mistake {
+        line: reader.line,
+        message: "a cell looks like rows joined by ditto marks, so write out what they stand for",
+      }
+    }
+
+    if not is_blank(reader.row) { return true }
   }
 
   false
 }
 
-fn read_headings(edit reader: csv.Reader, columns: [Str]) -> List<Text> {
-  headings = if next_filled_row(edit reader) {
+fn is_blank(cells: [Text]) -> Bool { cells.all(cell => unicode.trim(cell).is_empty()) }
+
+// CSV takes two ditto marks (") for the quotes around one cell. That cell holds the end of one row
+// and the start of another, so it begins and ends where the marks' own cells did.
+fn looks_like_joined_rows(cell: [u8], separator: csv.Separator) -> Bool {
+  if cell.is_empty() { return false }
+
+  [cell[0], cell[cell.size - 1]].all(end => end == separator or line_breaks.has(end))
+    and cell.has(separator)
+    and cell.find_in(line_breaks) is not none
+}
+
+fn read_headings(edit reader: csv.Reader, separator: csv.Separator, columns: [Str]) -> List<Text> {
+  headings = if next_filled_row(edit reader, separator) {
     reader.row.map(cell => column_name(cell))
   } else {
     []
@@ -76,8 +98,11 @@ fn count_columns(text: Str, separator: csv.Separator, columns: [Str]) -> Int {
   var reader = csv.reader(text, separator)
 
   // Quoted headings can't be read with the wrong separator. If none works, each_row says why.
-  _ = next_filled_row(edit reader) catch _ { return -1 }
-  count_named(reader.row, columns)
+  while (reader.next() catch _ { return -1 }) {
+    if not is_blank(reader.row) { return count_named(reader.row, columns) }
+  }
+
+  0
 }
 
 // Returns how many of the columns have their heading among these cells.
