@@ -257,3 +257,49 @@ test "lists and notes of several lines are read, and so are quoted ditto marks" 
     expect run_check() == CommandResult { exit_code: 1, stdout: expected }
   })
 }
+
+test "a hire's early setup is left out, even with another apostrophe" with scenarios {
+  with_engineers(() => {
+    early = "Sean O'Neil,Engineer,Core,Oslo,Laptop;VPN;CAD\n"
+    write_file("setups", setup_heading + five_engineers + early)
+    write_file(
+      "requests",
+      request_heading + "Sean O’Neil,Engineer,Core,Oslo,2027-02-01,Laptop;VPN;CAD\n",
+    )
+    expected = """
+      Sean O'Neil (Engineer, Core, Oslo), first day 2027-02-01, in 24 days
+        Compared with 5 peers: same role, team and site.
+        - rare extra  CAD  0 of 5 peers
+
+      Checked 1 request as of 2027-01-08: 1 to look at, with 1 finding.
+      Left out 1 setup of people with pending requests.
+
+      """
+    expect run_check() == CommandResult { exit_code: 1, stdout: expected }
+  })
+}
+
+test "teams and items match with any apostrophe, but an accent still matters" with scenarios {
+  with_engineers(() => {
+    var setups: Text = setup_heading
+    for person in ["Dana", "Erik", "Farah", "Gil"] {
+      setups += "{person},Engineer,CTO's office,Oslo,Laptop;Visitor’s pass\n"
+    }
+
+    write_file("setups", setups + "Zoe,Engineer,CTO‘s office,Oslo,Laptop\n")
+    write_file("catalog", small_catalog + "Visitor's pass,1,\n")
+    write_file(
+      "requests",
+      request_heading + "Zoë,Engineer,CTO’s office,Oslo,2027-02-01,Laptop;Visitorʼs pass\n",
+    )
+    expected = """
+      Zoë (Engineer, CTO's office, Oslo), first day 2027-02-01, in 24 days
+        Compared with 5 peers: same role, team and site.
+        Nothing unusual.
+
+      Checked 1 request as of 2027-01-08: 0 to look at, with 0 findings.
+
+      """
+    expect run_check() == CommandResult { stdout: expected }
+  })
+}
