@@ -181,6 +181,19 @@ test "two names match just when they have the same words" (ours: Typing, theirs:
     == [as_plain(ours) == as_plain(theirs); 5]
 }
 
+// The first four are one mark, and the rest only look like it or stand in its place.
+const marks: List<Text> = ["'", "‘", "’", "ʼ", "", "`", "´", "′", "ʻ", "‛", "”", "-"]
+
+test "the four apostrophes are one mark, and no other is" (before: Typing, after: Typing) {
+  for ours, our_mark in marks {
+    for theirs, their_mark in marks {
+      our_name = [as_typed(before), as_typed(after), "s"].join(our_mark)
+      their_name = [as_typed(before), as_typed(after), "s"].join(their_mark)
+      expect matches_by_kind(our_name, their_name) == [ours == theirs or max(ours, theirs) < 4; 5]
+    }
+  }
+}
+
 test "a heading is found however it's spaced" (space: Space, unseen: Unseen) {
   heading = "person,role,team,site,FIRST{space.typed}day{unseen.typed},items\n"
   expect requests_in(heading + "Cy,a,b,c,2027-01-18,vpn\n") == ["2027-01-18 Cy: vpn"]
