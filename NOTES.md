@@ -17,8 +17,6 @@
 - **Should the report list the setups' items that aren't in the catalog?** It doesn't. So a typo, or
   "Laptop, CAD" with a comma for a semicolon, lowers a count and can hide an omission with no
   warning. A list would show those, along with every retired item.
-- **Is there a staff number to match people by?** We match by `person`, where O'Neil and O’Neil, or
-  Zoe and Zoë, are two people. A hire's early setup under the other spelling counts as evidence.
 - **Is someone with no items a peer?** We count them. If a blank means "not recorded", they hide
   omissions: an item that five people have, beside two blanks, is only 5 of 7.
 - **Will thousands of hires be compared with a very large group at once?** We assume not. Each is
@@ -28,7 +26,8 @@
 ## Rules that must always hold
 1. Nothing is called an omission or a rare extra on the word of fewer peers than the minimum.
 2. A new hire is compared with the closest group that is large enough.
-3. A pending request is never evidence, for itself or for another request.
+3. A pending request is never evidence, for itself or for another request. Nor is a hire's own setup,
+   whichever of the four apostrophes is typed.
 4. Each finding says exactly how many peers have the item, and how many were compared. A person counts
    once, however many rows they have.
 5. Every item that most peers have and the request lacks is reported, and so is every requested item
@@ -48,6 +47,8 @@
 - A file with a second row of headings, as when two exports are joined, is refused.
 - A file with two columns of the same name is refused if that column is a needed one.
 - Since case doesn't matter, the Turkish i and ı count as one letter: both can be written I.
+- People are matched by `person` alone. Zoe and Zoë are two people, so a hire's early setup under the
+  other spelling counts as evidence.
 - A blank role, team or site matches nobody, not even another blank.
 - A person's rows have to agree on role, team, site and first day, or the file is refused.
 - The catalog is refused if it repeats an item, names a prerequisite that it doesn't list, has a

@@ -41,10 +41,10 @@ Three UTF-8 CSV files with headings. Columns may come in any order, and others a
 | `--setups` | `person`, `role`, `team`, `site`, `items` |
 | `--catalog` | `item`, `delivery_days`, `prerequisites` |
 
-Separate the items in a cell with semicolons or line breaks. In a name, case, extra spaces and
-invisible marks don't matter, but accents and punctuation do. A person may have several rows, such as
-one for each item, so **`person` has to tell people apart**: use an e-mail address or a staff number
-if two share a name.
+Separate the items in a cell with semicolons or line breaks. In any name, case, extra spaces and
+invisible marks don't matter, and the apostrophes ' ‘ ’ and ʼ are one mark. Accents and other
+punctuation do matter. A person may have several rows, such as one for each item, so **`person` has to
+tell people apart**: use an e-mail address or a staff number if two share a name.
 
 **Ditto marks (") refuse a file,** since CSV takes a pair of them for the quotes around one long cell,
 and a row would be lost. The rule is that a cell is refused if its text holds both a line break and

@@ -11,8 +11,8 @@ pub type Names { numbers: Map<(NameKind, Text), Name> = Map(), spellings: List<T
 
 pub fn Names.new() -> Names { Names {} }
 
-// Returns what's left of a name when case, invisible marks and the kind and number of its spaces
-// are ignored.
+// Returns what's left of a name when case, invisible marks, the kind of apostrophe and the kind and
+// number of its spaces are ignored.
 pub fn matching_key(typed: Str) -> Text {
   if typed.is_ascii() { return unicode.words(typed).join(" ").lower_ascii() }  // This is for speed.
 
@@ -21,8 +21,13 @@ pub fn matching_key(typed: Str) -> Text {
     if not unicode.is_default_ignorable(char) { visible.push_char(char) }
   }
 
+  var key = ""
+  for char in unicode.name_key(unicode.words(visible).join(" ")).chars {
+    key.push_char(if char is '\u{2018}' | '\u{2019}' | '\u{2bc}' { '\'' } else { char })
+  }
+
   // I is the capital of i, but in Turkish of ı, while İ is that of i. So all four are one letter.
-  unicode.name_key(unicode.words(visible).join(" ")).replace("ı", "i").replace("i\u{307}", "i")
+  key.replace("ı", "i").replace("i\u{307}", "i")
 }
 
 // Returns none if the text is blank.
@@ -48,6 +53,9 @@ test "case and surrounding spaces don't matter, and the first spelling is kept" 
   expect names.intern(:team, "Écran") != first
   expect names.spelling(first) == "Écran"
 }
+
+// Ignoring case turns this one letter into an apostrophe and an n.
+expect matching_key("\u{149}") == matching_key("\u{2bc}n")
 
 test "blank text isn't a name" {
   var names = Names()
