@@ -303,3 +303,88 @@ test "teams and items match with any apostrophe, but an accent still matters" wi
     expect run_check() == CommandResult { stdout: expected }
   })
 }
+
+test "colleagues' items that aren't in the catalog are listed, and change nothing" with scenarios {
+  with_engineers(() => {
+    setups = """
+      Dana,Engineer,Core,Oslo,Laptop;VPN;Pager
+      Erik,Engineer,Core,Oslo,Laptop;VPN;Pager
+      Farah,Engineer,Core,Oslo,Laptop;VPN;Pager
+      Gil,Engineer,Core,Oslo,Laptop;VNP
+      Hana,Engineer,Core,Oslo,"Laptop, VPN"
+      Dana,Engineer,Core,Oslo,pager
+
+      """
+    write_file("setups", setup_heading + setups)
+    write_file("requests", request_heading + "Ann,Engineer,Core,Oslo,2027-02-01,Laptop\n")
+    expected = """
+      Ann (Engineer, Core, Oslo), first day 2027-02-01, in 24 days
+        Compared with 5 peers: same role, team and site.
+        Nothing unusual.
+
+      Checked 1 request as of 2027-01-08: 0 to look at, with 0 findings.
+      Held by colleagues but not in the catalog: Pager (3); Laptop, VPN (1); VNP (1).
+
+      """
+    expect run_check() == CommandResult { stdout: expected }
+  })
+}
+
+test "the last lines cover the whole company, but not a pending hire's setup" with scenarios {
+  with_engineers(() => {
+    setups = "Ida,Engineer,Core,Oslo,\nDana,Engineer,Core,Oslo,\n"
+      + five_engineers
+      + "Hal,Engineer,Core,Oslo,\nAnn,Engineer,Core,Oslo,Fax\nBo,Engineer,Core,Oslo,\n"
+      + "Kemi,Buyer,Finance,Rome,Laptop;Telex\n"
+    requests =
+      "Ann,Engineer,Core,Oslo,2027-02-01,Laptop\n" + "Bo,Engineer,Core,Oslo,2027-02-01,VPN;Laptop\n"
+    write_file("setups", setup_heading + setups)
+    write_file("requests", request_heading + requests)
+    expected = """
+      Ann (Engineer, Core, Oslo), first day 2027-02-01, in 24 days
+        Compared with 7 peers: same role, team and site.
+        Nothing unusual.
+
+      Bo (Engineer, Core, Oslo), first day 2027-02-01, in 24 days
+        Compared with 7 peers: same role, team and site.
+        Nothing unusual.
+
+      Checked 2 requests as of 2027-01-08: 0 to look at, with 0 findings.
+      Left out 2 setups of people with pending requests.
+      Held by colleagues but not in the catalog: Telex (1).
+      Colleagues with no items: Ida; Hal.
+
+      """
+    expect run_check() == CommandResult { stdout: expected }
+  })
+}
+
+test "a list stops at 20, and is there even with no requests" with scenarios {
+  with_engineers(() => {
+    items = List.filled_by(22, at => "Old {(22 - at).zero_pad(2)}").join(";")
+    write_file(
+      "setups",
+      setup_heading + "Dana,Engineer,Core,Oslo,{items}\nErik,Engineer,Core,Oslo,Old 22\n",
+    )
+    listed = List.filled_by(19, at => "Old {(at + 1).zero_pad(2)} (1)").join("; ")
+    expect run_check() == CommandResult {
+      stdout: "Checked 0 requests as of 2027-01-08: 0 to look at, with 0 findings.\n"
+        + "Held by colleagues but not in the catalog: Old 22 (2); {listed}; and 2 more.\n",
+    }
+  })
+}
+
+test "the last lines write names as findings and headings do" with scenarios {
+  with_engineers(() => {
+    item = "\u{200e}x\u{1b}[2J\ty"
+    write_file("setups", setup_heading + "Al,a,b,c,{item}\n\"B\u{1b}[2J\no\",a,b,c,\n")
+    write_file("requests", request_heading + "Cy,a,b,c,2027-02-01,{item}\n")
+    report = run_check().stdout
+    shown = "x\u{fffd}[2J\u{fffd}y"
+    expect report.contains("not in catalog  {shown}  0 of 0 peers")
+    expect report.ends_with(
+      "Held by colleagues but not in the catalog: {shown} (1).\n"
+        + "Colleagues with no items: B\u{fffd}[2J\u{fffd}o.\n"
+    )
+  })
+}
