@@ -245,8 +245,31 @@ fn World.expected_report(self) -> Text {
     + "with {hires.sum(hire => @findings(hire).size).with_noun("finding")}.\n"
 
   left_out = hires.count(hire => hire.number < @staff.size)
-  if left_out == 0 { return text }
-  text + "Left out {left_out.with_noun("setup")} of people with pending requests.\n"
+  if left_out > 0 {
+    text += "Left out {left_out.with_noun("setup")} of people with pending requests.\n"
+  }
+
+  holders = @settled().count(((_, person)) => person.has[4])
+  uncatalogued: List<Text> = if holders > 0 { ["VPN ({holders})"] } else { [] }
+  without_items = @settled().filter(((_, person)) => person.items().is_empty())
+  text + last_lines(uncatalogued, without_items.map(((number, _)) => "p{number}"))
+}
+
+fn last_lines(uncatalogued: List<Text>, without_items: List<Text>) -> Text {
+  var text = ""
+  for (title, entries) in [
+    ("Held by colleagues but not in the catalog", uncatalogued),
+    ("Colleagues with no items", without_items),
+  ] {
+    for at, entry in entries {
+      if at == 0 { text += "{title}: {entry}" } else if at < 20 { text += "; {entry}" }
+    }
+
+    if entries.size > 20 { text += "; and {entries.size - 20} more" }
+    if entries.size > 0 { text += ".\n" }
+  }
+
+  text
 }
 
 // Today is day 0. It's near a month's end, so that dates cross it.
@@ -294,16 +317,20 @@ fn World.report(self) -> Text {
     @distinct_hires().map(hire => ("P{hire.number},{date(hire.days_left)}", hire.person)),
   )
 
-  var names = Names()
-  loaded_items = catalog.read_catalog(items, edit names)
-  loaded_setups = people.read_setups(setups, edit names)
-  loaded_requests = people.read_requests(requests, edit names)
   policy = Policy {
     min_peers: @min_peers(),
     common_percent: @common_percent(),
     rare_percent: @rare_percent(),
   }
 
+  report_on(items, setups, requests, policy)
+}
+
+fn report_on(items: Str, setups: Str, requests: Str, policy: Policy) -> Text {
+  var names = Names()
+  loaded_items = catalog.read_catalog(items, edit names)
+  loaded_setups = people.read_setups(setups, edit names)
+  loaded_requests = people.read_requests(requests, edit names)
   today = time.Date.of(2027, 1, 28) else panic("that's a date")
   desk = Desk(names, loaded_items, loaded_setups, loaded_requests, policy, today)
   as_text(desk, desk.reviews())
@@ -311,4 +338,39 @@ fn World.report(self) -> Text {
 
 test "the report agrees with a plain model" (world: World) {
   expect world.report() == world.expected_report()
+}
+
+// A World has one uncatalogued item and few people, so this tries the order and length of the
+// lists. The letters are in alphabetical order, but only if case is ignored.
+const letters: List<Text> =
+  "a B c D e F g H i J k L m N o P q R s T u V w X".words().map(l => "{l}")
+
+type Spread = Int where 0 <= it <= 4
+
+test "the last lines are in order, and account for all that they leave out" (
+  holders: [Small; 24],
+  ranks: [Small; 24],
+  spread: Spread,
+) {
+  // Each letter is an item that one to four people hold, and also someone with no items. They're
+  // written in any order, and there are about 20 or else just a few.
+  count = each(spread, 19 + spread)
+  written = List.filled_by(count, at => at).sorted_by(at => ranks[at])
+  var setups = "person,role,team,site,items\n"
+  for at in written {
+    setups += "{letters[at]},,,,\n"
+    for holder in 0..=holders[at] { setups += "p{holder},,,,Dock;{letters[at]}\n" }
+  }
+
+  var uncatalogued = List<Text>()
+  for held_by in reverse 1..=4 {
+    for at in 0..count {
+      if holders[at] + 1 == held_by { uncatalogued.push("{letters[at]} ({held_by})") }
+    }
+  }
+
+  items = "item,delivery_days,prerequisites\nDock,1,\n"
+  expect report_on(items, setups, "person,role,team,site,first_day,items\n", review.default_policy)
+    == "Checked 0 requests as of {date(0)}: 0 to look at, with 0 findings.\n"
+      + last_lines(uncatalogued, written.map(at => letters[at]))
 }
