@@ -14,9 +14,6 @@
 - **Should a wider group keep the closer peers?** It doesn't always. Going from "same role and team"
   to "same role and site" drops teammates at other sites, so an item that all four of them have can
   be a rare extra, "0 of 5 peers". Groups that only grow would keep them, but would be larger.
-- **Should the report list the setups' items that aren't in the catalog?** It doesn't. So a typo, or
-  "Laptop, CAD" with a comma for a semicolon, lowers a count and can hide an omission with no
-  warning. A list would show those, along with every retired item.
 - **Is someone with no items a peer?** We count them. If a blank means "not recorded", they hide
   omissions: an item that five people have, beside two blanks, is only 5 of 7.
 - **Will thousands of hires be compared with a very large group at once?** We assume not. Each is
@@ -37,6 +34,8 @@
 7. A prerequisite that the request lacks is always reported, and nothing else is called one.
 8. Every request gets its own review, in which no finding is listed twice.
 9. A pair of ditto marks, each alone in its cell, never makes a row vanish: the file is refused.
+10. The report's last two lines account for exactly the colleagues' uncatalogued items and the
+    colleagues with no items, and change no finding.
 
 ## Other rules
 - A file's cells may be separated by commas, semicolons, tabs or bars. Its headings decide which.

@@ -73,6 +73,17 @@ An item's delivery starts when its last prerequisite has arrived, and takes `del
 days. Arriving on the first day is on time. A requested item that isn't in the catalog is reported,
 since its delivery time is unknown.
 
+A typo or an empty cell in the setups lowers a count, and so can hide an omission. The checker doesn't
+guess what was meant, but ends the report with each of these lines that has something to list:
+
+    Held by colleagues but not in the catalog: Pager (3); Laptop, VPN (1); VNP (1).
+    Colleagues with no items: Ida; Hal.
+
+They cover the whole company, except the setups of people with pending requests, and change no finding
+or exit code. The number is how many people hold the item. The most held comes first, ties go by item,
+and people come in the order of their first rows. A line lists 20 at most, and then ends like
+`; and 2 more.`
+
 ## What's proved, and what's tested
 Proved, for any setups, requests and catalog once they've been read:
 - Each of the eight groups has exactly the colleagues that its name says, and a blank matches nobody.
@@ -89,6 +100,8 @@ Proved, for any setups, requests and catalog once they've been read:
   first day are called late, and exactly the other requested items are called not in the catalog.
 - Exactly the prerequisites that a request needs and lacks, however indirect, are called missing.
 - No finding is listed twice.
+- The lists for the report's last two lines have exactly the colleagues' items that aren't in the
+  catalog, each with its exact number of holders, and exactly the colleagues with no items, once each.
 - Each request gets its own review, in order, under the options' thresholds and any `--today`. Those
   reviews are what the report is given. An exit code of 0 means that every request was compared and
   has no findings, and 1 means that one wasn't compared, or has some.
@@ -99,10 +112,12 @@ time.
 
 Only tested:
 - Reading the files and options, and finding the local date. That includes that each file is used for
-  what its option says, and that every row reaches its person or the catalog.
+  what its option says, that every row reaches its person or the catalog, and that ditto marks are
+  refused.
 - Which spellings are the same name. Someone whose name is spelled in two ways is two people to the
   proofs, so a new hire's own setup can then count as evidence.
-- The report's text, with its notes, its "Widened from" counts, the copy hint and the summary.
+- The report's text, with its notes, its "Widened from" counts, the copy hint and the summary. That
+  includes putting the last two lines in order, and cutting them short at 20.
 - The exit codes 2 and 3.
 
 One test runs generated companies from CSV text to the report, and compares every character with a

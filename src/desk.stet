@@ -1,9 +1,9 @@
 // Brings the three inputs together, and reviews every request against the same evidence.
 import time
 import ./catalog { Catalog }
-import ./names { Names }
+import ./names { Name, Names }
 import ./peers { Colleagues }
-import ./people { Request, Setup }
+import ./people { Profile, Request, Setup }
 import ./review { Policy, Review }
 
 pub type Desk {
@@ -53,6 +53,33 @@ pub fn Desk.reviews(self) -> List<Review> {
   }
 
   @requests.map(request => review.review_request(request, @colleagues, @catalog, @policy, @today))
+}
+
+// Returns how many colleagues hold each item that the catalog lacks, which may be a typo.
+pub fn Desk.uncatalogued_items(self) -> Map<Name, Size> {
+  claim every item: Name {
+    result.has(item)
+      == (not @catalog.entries.has(item)
+        and any setup in @colleagues.setups { setup.items.has(item) })
+  }
+
+  claim every item, holders in result {
+    holders == @colleagues.setups.count(setup => setup.items.has(item))
+  }
+
+  company = @colleagues.tally(:everyone, Profile { role: none, team: none, site: none })
+  company.holders.filter((item, _) => not @catalog.entries.has(item))
+}
+
+// Returns them in the order of the setups. Their items may just not have been recorded.
+pub fn Desk.colleagues_with_no_items(self) -> List<Name> {
+  claim result.all_distinct(person => person)
+  claim every person: Name {
+    result.has(person)
+      == any setup in @colleagues.setups { setup.person == person and setup.items.size == 0 }
+  }
+
+  @colleagues.setups.filter(setup => setup.items.is_empty()).map(setup => setup.person)
 }
 
 // One pending request can't change another's review. A request that's in two lists gets the same

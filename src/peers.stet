@@ -131,6 +131,8 @@ pub fn Colleagues.tally(self, scope: Scope, hire: Profile) -> Tally {
     result.holders_of(item) == holder_count(@setups, scope, hire, item)
   }
 
+  claim every _, holders in result.holders { holders > 0 }
+
   var tally = Tally {}
   for setup in @setups {
     if scope.includes(hire, setup.profile) { tally.add(setup) }

@@ -9,6 +9,9 @@ import ./peers { Scope }
 import ./people { Request, Setup }
 import ./review { Finding, Kind, Review }
 
+// How many entries each of the report's last lines may list.
+const max_listed = 20
+
 table kind_title(kind: Kind) -> Str {
   :missing_prerequisite => "missing prerequisite"
   :omission             => "probable omission"
@@ -32,7 +35,7 @@ pub fn as_text(desk: Desk, reviews: [Review]) -> Text {
   var text = ""
   for at, request in desk.requests { text += section(desk, request, reviews[at]) + "\n" }
 
-  text + summary(desk, reviews)
+  text + summary(desk, reviews) + doubtful_setups(desk)
 }
 
 fn section(desk: Desk, request: Request, review: Review) -> Text {
@@ -114,6 +117,37 @@ fn summary(desk: Desk, reviews: [Review]) -> Text {
   }
 
   text
+}
+
+// Lists what may be mistakes in the setups, since they lower counts and so can hide an omission.
+fn doubtful_setups(desk: Desk) -> Text {
+  items = desk.uncatalogued_items()
+    .entry_list()
+    .sorted_by(held => { (-held.value, matching_key(desk.names.spelling(held.key))) })
+
+  // An item goes through a table, as a finding's does, which drops its direction marks.
+  item_line = list_line("Held by colleagues but not in the catalog", items, held => {
+    item = unicode.format_table([[desk.names.spelling(held.key)]], [])
+    "{item.trim_end()} ({held.value.with_commas()})"
+  })
+
+  people_line = list_line("Colleagues with no items", desk.colleagues_with_no_items(), person => {
+    printf.replace_control_chars(desk.names.spelling(person))
+  })
+
+  item_line + people_line
+}
+
+// Returns no line if there's nothing to list.
+fn list_line<T>(title: Str, entries: [T], describe: fn(T) -> Text) -> Text {
+  if entries.is_empty() { return "" }
+
+  var parts = entries.first_items(max_listed).map(entry => describe(entry))
+  if entries.size > max_listed {
+    parts.push("and {(entries.size - max_listed).with_commas()} more")
+  }
+
+  "{title}: {parts.join("; ")}.\n"
 }
 
 // Returns the findings by kind and then by item, each with a note that may be empty.
