@@ -21,9 +21,9 @@ pub fn matching_key(typed: Str) -> Text {
     if not unicode.is_default_ignorable(char) { visible.push_char(char) }
   }
 
-  var key = ""
-  for char in unicode.name_key(unicode.words(visible).join(" ")).chars {
-    key.push_char(if char is '\u{2018}' | '\u{2019}' | '\u{2bc}' { '\'' } else { char })
+  var key = unicode.name_key(unicode.words(visible).join(" "))
+  for apostrophe in ["\u{2018}", "\u{2019}", "\u{2bc}"] {
+    if key.contains(apostrophe) { key = key.replace(apostrophe, "'") }
   }
 
   // I is the capital of i, but in Turkish of ı, while İ is that of i. So all four are one letter.
