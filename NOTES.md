@@ -1,24 +1,7 @@
 # Notes
 
 ## Open questions about the spec
-- **Which peer group is closest?** We take role to matter most, then team, then site. Once the role
-  has to be dropped, the hire is compared with people in other jobs, so expect more rare extras.
-- **What are "large enough", "probable" and "rare"?** By default 5 peers, at least 80% of them, and
-  at most 20% of them. With those, an oddity that only one veteran has is always rare.
-- **Do delivery times add up along prerequisites?** We assume so: an item's delivery starts when the
-  last of its prerequisites has arrived. If they're ordered side by side, we warn too often.
-- **Are they calendar days or working days, and from when?** Calendar days, from the day of the
-  check, since we take "pending" to mean that nothing has been ordered.
-- **What if a new hire is also among the current setups?** That setup may only be the request,
-  entered early, so it's left out altogether. Their request is checked as it's written.
-- **Should a wider group keep the closer peers?** It doesn't always. Going from "same role and team"
-  to "same role and site" drops teammates at other sites, so an item that all four of them have can
-  be a rare extra, "0 of 5 peers". Groups that only grow would keep them, but would be larger.
-- **Is someone with no items a peer?** We count them. If a blank means "not recorded", they hide
-  omissions: an item that five people have, beside two blanks, is only 5 of 7.
-- **Will thousands of hires be compared with a very large group at once?** We assume not. Each is
-  counted afresh, so 3,000 hires against all of 100,000 colleagues take a minute. Hires with the same
-  role, team and site could share one count.
+None.
 
 ## Rules that must always hold
 1. Nothing is called an omission or a rare extra on the word of fewer peers than the minimum.
@@ -52,8 +35,18 @@
 - A person's rows have to agree on role, team, site and first day, or the file is refused.
 - The catalog is refused if it repeats an item, names a prerequisite that it doesn't list, has a
   circle of prerequisites, or has a wait of 10,000 years or more.
+- Role matters most, then team, then site. Once the role has to be dropped, the hire is compared with
+  people in other jobs, so expect more rare extras.
+- A wider group needn't keep the closer peers. Going from "same role and team" to "same role and site"
+  drops teammates at other sites, so an item that all four of them have can be a rare extra.
+- A pending hire's setup is left out altogether, since it may only be the request, entered early.
+  Their request is checked as it's written.
+- Someone with no items counts as a peer, so an item that five people have, beside two blanks, is
+  only 5 of 7.
 - Setups may hold items that aren't in the catalog. They count as evidence like any other.
 - An item that's both a missing prerequisite and a probable omission is reported once, as the first.
+- "Pending" means that nothing has been ordered, so waits are counted from the day of the check. They
+  add up along prerequisites, even for items that could be ordered side by side.
 - Only requested items are reported as late. For an item to add, the note says when it would arrive.
 - A missing prerequisite is timed as if it were ordered today.
 - "Needed by" names what needs the item directly: the requested items in their order, and then the

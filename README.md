@@ -125,4 +125,4 @@ plain model's. They're small, with up to three requests and five items, and incl
 several rows and first days that have passed.
 
 The time grows with requests times setups. Comparing each of 500 requests with all of 100,000
-colleagues takes about 15 seconds and 250 MB.
+colleagues takes about 15 seconds and 250 MB, and 3,000 requests take a minute or more.
