@@ -5,13 +5,15 @@ None.
 
 ## Rules that must always hold
 1. Nothing is called an omission or a rare extra on the word of fewer peers than the minimum.
-2. A new hire is compared with the closest group that is large enough.
+2. A new hire is compared with the closest group that is large enough. A marked item, which goes with
+   a role, team or site, has its own group: the closest large one that shares those with the hire, or
+   else the widest that does. An item's peers, in these rules, are the people in its group.
 3. A pending request is never evidence, for itself or for another request. Nor is a hire's own setup,
    whichever of the four apostrophes is typed.
 4. Each finding says exactly how many peers have the item, and how many were compared. A person counts
-   once, however many rows they have.
-5. Every item that most peers have and the request lacks is reported, and so is every requested item
-   that few have. Nothing else is called an omission or a rare extra.
+   once, however many rows they have. A suggestion's counts are exact too, and leave out pending hires.
+5. If an item has enough peers, it's reported when most have it and the request lacks it, and when it's
+   requested and few have it. Nothing else is called an omission or a rare extra.
 6. A requested item that can't arrive by the first day is always reported, even if a prerequisite is
    the cause.
 7. A prerequisite that the request lacks is always reported, and nothing else is called one.
@@ -19,6 +21,9 @@ None.
 9. A pair of ditto marks, each alone in its cell, never makes a row vanish: the file is refused.
 10. The report's last two lines account for exactly the colleagues' uncatalogued items and the
     colleagues with no items, and change no finding.
+11. A marked item is never judged or counted among people who don't share what it goes with.
+12. A requested item that can't be judged never passes in silence: it's reported as having too few
+    peers, or the whole request as not compared.
 
 ## Other rules
 - A file's cells may be separated by commas, semicolons, tabs or bars. Its headings decide which.
@@ -27,11 +32,13 @@ None.
   break another of CSV's rules instead, as a single one does, are refused with that rule's message.
 - Lines with only spaces or empty cells are skipped, even above the headings.
 - A file with a second row of headings, as when two exports are joined, is refused.
-- A file with two columns of the same name is refused if that column is a needed one.
+- A file with two columns of the same name is refused if that column is a needed one, or is the
+  catalog's `goes_with`.
 - Since case doesn't matter, the Turkish i and ı count as one letter: both can be written I.
 - People are matched by `person` alone. Zoe and Zoë are two people, so a hire's early setup under the
   other spelling counts as evidence.
-- A blank role, team or site matches nobody, not even another blank.
+- A blank role, team or site matches nobody, not even another blank. So a hire with no site has no
+  peers for an item that goes with the site, and it's only reported if the request has or needs it.
 - A person's rows have to agree on role, team, site and first day, or the file is refused.
 - The catalog is refused if it repeats an item, names a prerequisite that it doesn't list, has a
   circle of prerequisites, or has a wait of 10,000 years or more.
@@ -55,3 +62,4 @@ None.
 - The copy hint names the closest setup in the whole company that has one of the rare extras, if at
   least 75% of the items on either list are on both. In a tie, it names the first in the file.
 - Requests are reported in the file's order, and findings by kind and then by item.
+- A suggestion names one role, team or site, and never a combination such as "role;site".
