@@ -1,13 +1,16 @@
-// What each item needs first, and how long it takes to arrive.
+// What each item needs first, how long it takes to arrive, and who it goes with.
 import graph
-import ./names { Name, Names }
-import ./sheet { Mistake }
+import ./names { Name, Names, matching_key }
+import ./peers { Scope }
+import ./people { Facet }
+import ./sheet { Mistake, Row }
 
 // The limit is the span of the calendar, from the year 0 to the year 9999.
 pub type Days = Int where 0 <= it <= 3_652_424
 
 // `lead_days` is the whole wait: the slowest prerequisite's, and then the item's own delivery.
-pub data Entry { delivery_days: Days, prerequisites: List<Name>, lead_days: Days }
+// `mark` is the widest group that the item may be judged in, which is everyone if it's unmarked.
+pub data Entry { delivery_days: Days, prerequisites: List<Name>, lead_days: Days, mark: Scope }
 
 pub type Catalog { pub readonly entries: Map<Name, Entry> = Map() }
   claim every _, entry in @entries { has_right_lead(entry, @entries) }
@@ -21,10 +24,17 @@ spec fn has_right_lead(entry: Entry, entries: Map<Name, Entry>) -> Bool {
     })
 }
 
-spec fn Catalog.lists(self, item: Name, delivery_days: Days, prerequisites: [Name]) -> Bool {
+spec fn Catalog.lists(
+  self,
+  item: Name,
+  delivery_days: Days,
+  prerequisites: [Name],
+  mark: Scope,
+) -> Bool {
   @entries.get(item) is some(entry)
     and entry.delivery_days == delivery_days
     and entry.prerequisites == prerequisites
+    and entry.mark == mark
 }
 
 pub fn Catalog.new() -> Catalog { Catalog {} }
@@ -36,11 +46,12 @@ pub fn Catalog.add(
   item: Name,
   delivery_days: Days,
   take prerequisites: List<Name>,
+  mark: Scope,
 ) -> Bool {
   require not @entries.has(item)
 
   // The item is kept as it's given, and no other item changes.
-  claim if result { @lists(item, delivery_days, old prerequisites) }
+  claim if result { @lists(item, delivery_days, old prerequisites, mark) }
   claim every other: Name {
     other == item or @entries.get(other) == (old @entries).get(other)
   }
@@ -54,7 +65,7 @@ pub fn Catalog.add(
 
   wait = if @slowest(prerequisites) is some(slowest) { @entries[slowest].lead_days } else { 0 }
   lead_days = Days.of(wait + delivery_days) else return false
-  @entries[item] = Entry { delivery_days, prerequisites, lead_days }
+  @entries[item] = Entry { delivery_days, prerequisites, lead_days, mark }
   true
 }
 
@@ -66,6 +77,13 @@ pub fn Catalog.prerequisites(self, item: Name) -> List<Name> {
   }
 
   if @entries.get(item) is some(entry) { entry.prerequisites } else { [] }
+}
+
+// An item that isn't in the catalog is unmarked.
+pub fn Catalog.mark(self, item: Name) -> Scope {
+  claim if @entries.get(item) is some(entry) { result == entry.mark } else { result == :everyone }
+
+  @entries.get(item)?.mark else :everyone
 }
 
 // The items have to be in the catalog, as every prerequisite is.
@@ -122,24 +140,25 @@ pub fn Catalog.dependents(self, items: Set<Name>) -> Map<Name, List<Name>> {
 }
 
 // A row of the file, whose prerequisites may be in later rows.
-type Listing { line: Int, delivery_days: Days, prerequisites: List<Name> }
+type Listing { line: Int, delivery_days: Days, prerequisites: List<Name>, mark: Scope }
 
 pub fn read_catalog(text: Str, edit names: Names) -> Catalog {
   from_listings(read_listings(text, edit names), names)
 }
 
 fn from_listings(listings: Map<Name, Listing>, names: Names) -> Catalog {
-  // Each item has the days and the prerequisites of its own row.
+  // Each item has the days, the prerequisites and the mark of its own row.
   claim if succeeds {
     every item, _ in result.entries {
-      listings.get(item) is some(row) and result.lists(item, row.delivery_days, row.prerequisites)
+      listings.get(item) is some(row)
+        and result.lists(item, row.delivery_days, row.prerequisites, row.mark)
     }
   }
 
   var catalog = Catalog()
   for item in delivery_order(listings, names) {
     listing = listings[item]
-    if not catalog.add(item, listing.delivery_days, listing.prerequisites) {
+    if not catalog.add(item, listing.delivery_days, listing.prerequisites, listing.mark) {
       fail Mistake {
         line: listing.line,
         message: "with its prerequisites, {names.spelling(item)} takes over 10,000 years",
@@ -152,7 +171,7 @@ fn from_listings(listings: Map<Name, Listing>, names: Names) -> Catalog {
 
 fn read_listings(text: Str, edit names: Names) -> Map<Name, Listing> {
   var listings = Map<Name, Listing>()
-  sheet.each_row(text, ["item", "delivery_days", "prerequisites"], row => {
+  sheet.each_row(text, ["item", "delivery_days", "prerequisites"], ["goes_with"], row => {
     item = row.required_name(edit names, :item)
     if row.cell("item").find_in(sheet.item_separators) is not none {
       fail row.mistake("an item's name can't have a semicolon or a line break")
@@ -165,10 +184,30 @@ fn read_listings(text: Str, edit names: Names) -> Map<Name, Listing> {
     delivery_days = parse_days(row.cell("delivery_days"))
       else fail row.mistake("delivery_days has to be a whole number of days, under 10,000 years")
     prerequisites = row.items(edit names, "prerequisites").into_list()
-    listings[item] = Listing { line: row.line(), delivery_days, prerequisites }
+    listings[item] = Listing {
+      line: row.line(),
+      delivery_days,
+      prerequisites,
+      mark: read_mark(row),
+    }
   })
 
   listings
+}
+
+fn read_mark(row: Row) -> Scope {
+  cell = row.optional_cell("goes_with") else return :everyone
+  var facets = List<Facet>()
+  for typed in cell.split_in(sheet.item_separators) {
+    word = matching_key(typed)
+    if word.is_empty() { continue }
+
+    facet = Facet.from_name(word)
+      else fail row.mistake("goes_with can only list role, team and site, separated by semicolons")
+    facets.push(facet)
+  }
+
+  Scope.sharing(facets)
 }
 
 fn parse_days(text: Str) -> Days? { Days.of(try text.to_int()) }

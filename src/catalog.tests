@@ -65,3 +65,49 @@ test "a delivery time has to fit the calendar" {
     message: "with its prerequisites, b takes over 10,000 years",
   }
 }
+
+const marked_heading = "item,delivery_days,prerequisites,goes_with\n"
+
+fn marks(text: Str) -> List<Text> {
+  var names = Names()
+  catalog = read_catalog(text, edit names)
+  catalog.entries.map((item, entry) => "{names.spelling(item)} {entry.mark.name}").sorted()
+}
+
+test "a mark is the words in its cell, in any order and however often" (words: List<Facet>) {
+  cell = words.map(word => word.name).join(each(";", "\n", " ;; ", "\r\n"))
+  listed = ["role", "team", "site"].filter(word => cell.contains(word))
+  expected = if listed.is_empty() { "everyone" } else { listed.join("_") }
+  expect marks(marked_heading + "key,1,,\"{cell}\"\n") == ["key {expected}"]
+}
+
+test "the column and its words are matched as other names are" {
+  cell = each(" Site ; ROLE;site;", "r\u{200b}ole;\u{a0}SİTE;\u{200b}")
+  expect marks("Goes With,{heading}{cell},key,1,\n") == ["key role_site"]
+}
+
+test "an item is unmarked if there's no such column" {
+  expect marks(heading + "key,1,\n") == ["key everyone"]
+}
+
+test "prerequisites don't pass marks on" {
+  expect marks(marked_heading + "locker,1,badge,\nbadge,1,photo,site\nphoto,1,,\n")
+    == ["badge site", "locker everyone", "photo everyone"]
+}
+
+test "a mark doesn't decide how an item is spelled" {
+  expect marks(marked_heading + "badge,1,,site\nSITE,1,,\n") == ["SITE everyone", "badge site"]
+}
+
+test "any other word, or a second column of marks, is refused" {
+  word = each("Oslo", "sites", "role site", "site;person", "everyone", "role_team", "-")
+  expect marks(marked_heading + "badge,1,,site\nkey,1,,{word}\n") fails Mistake {
+    line: 3,
+    message: "goes_with can only list role, team and site, separated by semicolons",
+  }
+
+  expect marks("\nGoes with," + marked_heading + each("", "site,key,1,,site\n")) fails Mistake {
+    line: 2,
+    message: "two columns are named goes_with",
+  }
+}

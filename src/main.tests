@@ -388,3 +388,15 @@ test "the last lines write names as findings and headings do" with scenarios {
     )
   })
 }
+
+const marked_catalog_heading = "item,delivery_days,prerequisites,goes_with\n"
+
+test "a comma between marks refuses the catalog" with scenarios {
+  with_engineers(() => {
+    items = "Laptop,3,,\nOslo badge,2,,site\nLisbon badge,2,,\"team, site\"\n"
+    write_file("catalog", marked_catalog_heading + items)
+    expect run_check() == refusal(
+      "catalog: line 4: goes_with can only list role, team and site, separated by semicolons"
+    )
+  })
+}

@@ -1,6 +1,6 @@
 // Chooses who a new hire is compared with, and counts what those people have.
 import ./names { Name }
-import ./people { Profile, Request, Setup, has_each_person_once }
+import ./people { Facet, Profile, Request, Setup, has_each_person_once }
 
 pub type MinPeers = Int where it >= 1
 
@@ -38,6 +38,13 @@ pub spec fn belongs(scope: Scope, hire: Profile, other: Profile) -> Bool {
     :site => site
     :everyone => true
   }
+}
+
+// Returns the group of those who share these facets, and needn't share any other.
+pub fn Scope.sharing(facets: [Facet]) -> Scope {
+  wanted = (facets.has(:role), facets.has(:team), facets.has(:site))
+  Scope.all.first_where(scope => (scope.same_role, scope.same_team, scope.same_site) == wanted)
+    else panic("there's a group for every combination")
 }
 
 // Two blanks don't match, since they say nothing about how alike two people are.

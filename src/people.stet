@@ -6,6 +6,9 @@ import ./sheet { Row }
 // A part that was left blank is none.
 pub data Profile { role: Name?, team: Name?, site: Name? }
 
+// The parts of a profile that an item can go with.
+pub type Facet = role | team | site
+
 // What one person has, or has asked for.
 pub data Setup { person: Name, profile: Profile, items: Set<Name> }
 

@@ -12,12 +12,23 @@ const line_breaks = ascii_set("\r\n")
 pub type Row { reader: read csv.Reader, headings: [Text] }
 
 // Calls `handle` for each row below the headings that isn't blank. The file may have other columns
-// too, in any order.
-pub fn each_row(text: Str, columns: [Str], handle: fn(Row) fails Mistake) {
+// too, in any order, and may lack the optional ones.
+pub fn each_row(
+  text: Str,
+  columns: [Str],
+  optional_columns: [Str] = [],
+  handle: fn(Row) fails Mistake,
+) {
   {
     separator = find_separator(text, columns)
     var reader = csv.reader(text, separator)
     headings = read_headings(edit reader, separator, columns)
+    for column in optional_columns {
+      if headings.count(heading => heading == column) > 1 {
+        fail Mistake { line: reader.line, message: "two columns are named {column}" }
+      }
+    }
+
     while next_filled_row(edit reader, separator) {
       row = Row { reader, headings }
       if reader.row.size != headings.size {
@@ -116,8 +127,12 @@ pub fn Row.line(self) -> Int { @reader.line }
 pub fn Row.mistake(self, message: Str) -> Mistake { Mistake { line: @line(), message } }
 
 pub fn Row.cell(self, column: Str) -> Str {
-  at = @headings.find_where(heading => heading == column)
-    else panic("each_row was told of every column")
+  @optional_cell(column) else panic("each_row was told of every column")
+}
+
+// Returns none if the file has no such column.
+pub fn Row.optional_cell(self, column: Str) -> Str? {
+  at = try @headings.find_where(heading => heading == column)
   unicode.trim(@reader.row[at])
 }
 
