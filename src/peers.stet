@@ -47,6 +47,12 @@ pub fn Scope.sharing(facets: [Facet]) -> Scope {
     else panic("there's a group for every combination")
 }
 
+fn Scope.is_within(self, wider: Scope) -> Bool {
+  (@same_role or not wider.same_role)
+    and (@same_team or not wider.same_team)
+    and (@same_site or not wider.same_site)
+}
+
 // Two blanks don't match, since they say nothing about how alike two people are.
 fn is_shared(ours: Name?, theirs: Name?) -> Bool { ours is not none and ours == theirs }
 
@@ -103,28 +109,64 @@ pub fn Colleagues.count_in(self, scope: Scope, hire: Profile) -> Size {
   @setups.count(setup => scope.includes(hire, setup.profile))
 }
 
-// Returns none if even the whole company is too small.
-pub fn Colleagues.closest_scope(self, hire: Profile, min_peers: MinPeers) -> Scope? {
+// The groups whose names include everything in a mark, from the closest to the widest.
+spec fn allowed_groups(mark: Scope) -> [Scope] {
+  match mark {
+    :role_team_site => [:role_team_site]
+    :role_team => [:role_team_site, :role_team]
+    :role_site => [:role_team_site, :role_site]
+    :role => [:role_team_site, :role_team, :role_site, :role]
+    :team_site => [:role_team_site, :team_site]
+    :team => [:role_team_site, :role_team, :team_site, :team]
+    :site => [:role_team_site, :role_site, :team_site, :site]
+    :everyone => Scope.all
+  }
+}
+
+// The group for an item with this mark. Nobody is compared if the whole company is too small.
+pub spec fn group_for(setups: [Setup], mark: Scope, hire: Profile, min_peers: Int) -> Scope? {
+  if setups.size < min_peers { return none }
+
+  allowed_groups(mark).first_where(scope => group_size(setups, scope, hire) >= min_peers) else mark
+}
+
+// Returns the closest group within the mark that's large enough, or else the widest. With no mark,
+// that's the request's own group. Returns none if even the whole company is too small.
+pub fn Colleagues.closest_scope(
+  self,
+  hire: Profile,
+  min_peers: MinPeers,
+  mark: Scope = :everyone,
+) -> Scope? {
+  claim result == group_for(@setups, mark, hire, min_peers)
   claim (result is none) == (@setups.size < min_peers)
-  claim if result is some(chosen) { group_size(@setups, chosen, hire) >= min_peers }
-  claim if result is some(chosen) {
-    every scope: Scope {
+  claim if mark is :everyone and result is some(chosen) {
+    group_size(@setups, chosen, hire) >= min_peers and every scope: Scope {
       if Int(scope) < Int(chosen) { group_size(@setups, scope, hire) < min_peers }
     }
   }
 
   // Nobody is compared with people in other jobs while enough colleagues have the same job.
-  claim if group_size(@setups, :role, hire) >= min_peers {
+  claim if mark is :everyone and group_size(@setups, :role, hire) >= min_peers {
     result is some(chosen) and every setup in @setups {
       if belongs(chosen, hire, setup.profile) { setup.profile.role == hire.role }
     }
   }
 
-  for scope in Scope.all {
-    if @count_in(scope, hire) >= min_peers { return scope }
+  // However few people share what an item goes with, nobody else is brought in.
+  claim if result is some(chosen) {
+    every other: Profile {
+      if belongs(chosen, hire, other) { belongs(mark, hire, other) }
+    }
   }
 
-  none
+  if @setups.size < min_peers { return none }
+
+  for scope in Scope.all {
+    if scope.is_within(mark) and @count_in(scope, hire) >= min_peers { return scope }
+  }
+
+  mark
 }
 
 // How many people were compared, and how many of them have each item.

@@ -13,22 +13,39 @@ fn colleagues_with(profiles: [Profile]) -> Colleagues {
   Colleagues(List.filled_by(profiles.size, at => setup(at, profiles[at])), [])
 }
 
-test "each group is chosen when it's the closest one with enough people" {
-  ladder = [
-    (profile(1, 1, 1), Scope.role_team_site),
-    (profile(1, 1, 2), Scope.role_team),
-    (profile(1, 2, 1), Scope.role_site),
-    (profile(1, 2, 2), Scope.role),
-    (profile(2, 1, 1), Scope.team_site),
-    (profile(2, 1, 2), Scope.team),
-    (profile(2, 2, 1), Scope.site),
-    (profile(2, 2, 2), Scope.everyone),
-  ]
+// A colleague for each group, who isn't in any closer one.
+const ladder = [
+  (profile(1, 1, 1), Scope.role_team_site),
+  (profile(1, 1, 2), Scope.role_team),
+  (profile(1, 2, 1), Scope.role_site),
+  (profile(1, 2, 2), Scope.role),
+  (profile(2, 1, 1), Scope.team_site),
+  (profile(2, 1, 2), Scope.team),
+  (profile(2, 2, 1), Scope.site),
+  (profile(2, 2, 2), Scope.everyone),
+]
 
+test "each group is chosen when it's the closest one with enough people" {
   for at, (_, scope) in ladder {
     colleagues = colleagues_with(ladder[at..].map(step => step.0))
     expect colleagues.closest_scope(profile(1, 1, 1), 1) == scope
   }
+}
+
+test "an item that goes with the site is judged in group 1, 3, 5 or 7" {
+  numbers = List.filled_by(ladder.size, at => {
+    colleagues = colleagues_with(ladder[at..].map(step => step.0))
+    colleagues.closest_scope(profile(1, 1, 1), 1, :site).map(scope => Int(scope) + 1) else 0
+  })
+
+  expect numbers == [1, 3, 3, 5, 5, 7, 7, 7]
+}
+
+test "a marked item's group stops widening at its mark, however small it is" {
+  colleagues = colleagues_with(ladder.map(step => step.0))
+  mark = each(Scope.all)
+  expect colleagues.closest_scope(profile(1, 1, 1), 8, mark) == mark
+  expect colleagues.closest_scope(profile(1, 1, 1), 9, mark) is none
 }
 
 test "a group of exactly the minimum is kept, and a smaller one is widened" {
