@@ -12,8 +12,13 @@ pub type Days = Int where 0 <= it <= 3_652_424
 // `mark` is the widest group that the item may be judged in, which is everyone if it's unmarked.
 pub data Entry { delivery_days: Days, prerequisites: List<Name>, lead_days: Days, mark: Scope }
 
-pub type Catalog { pub readonly entries: Map<Name, Entry> = Map() }
+pub type Catalog {
+  pub readonly entries: Map<Name, Entry> = Map(),
+  // The marks that items have, so that a review only counts the groups that it needs.
+  pub readonly marks: Set<Scope> = Set.of([Scope.everyone]),
+}
   claim every _, entry in @entries { has_right_lead(entry, @entries) }
+  claim @marks.has(:everyone) and every _, entry in @entries { @marks.has(entry.mark) }
 
 // An item waits for every one of its prerequisites, and no longer than for the slowest.
 spec fn has_right_lead(entry: Entry, entries: Map<Name, Entry>) -> Bool {
@@ -66,6 +71,7 @@ pub fn Catalog.add(
   wait = if @slowest(prerequisites) is some(slowest) { @entries[slowest].lead_days } else { 0 }
   lead_days = Days.of(wait + delivery_days) else return false
   @entries[item] = Entry { delivery_days, prerequisites, lead_days, mark }
+  @marks.add(mark)
   true
 }
 

@@ -130,6 +130,12 @@ pub spec fn group_for(setups: [Setup], mark: Scope, hire: Profile, min_peers: In
   allowed_groups(mark).first_where(scope => group_size(setups, scope, hire) >= min_peers) else mark
 }
 
+pub proof fn group_is_within_mark(setups: [Setup], mark: Scope, hire: Profile, min_peers: Int) {
+  claim if group_for(setups, mark, hire, min_peers) is some(chosen) {
+    group_size(setups, chosen, hire) <= group_size(setups, mark, hire)
+  }
+}
+
 // Returns the closest group within the mark that's large enough, or else the widest. With no mark,
 // that's the request's own group. Returns none if even the whole company is too small.
 pub fn Colleagues.closest_scope(
@@ -174,12 +180,13 @@ pub data Tally { compared: Size = 0, holders: Map<Name, Size> = Map() }
 
 pub fn Tally.holders_of(self, item: Name) -> Size { @holders.get(item) else 0 }
 
-pub fn Colleagues.tally(self, scope: Scope, hire: Profile) -> Tally {
-  claim result.compared == group_size(@setups, scope, hire)
-  claim every item: Name {
-    result.holders_of(item) == holder_count(@setups, scope, hire, item)
-  }
+spec fn Tally.is_exact(self, setups: [Setup], scope: Scope, hire: Profile) -> Bool {
+  @compared == group_size(setups, scope, hire)
+    and every item: Name { @holders_of(item) == holder_count(setups, scope, hire, item) }
+}
 
+pub fn Colleagues.tally(self, scope: Scope, hire: Profile) -> Tally {
+  claim result.is_exact(@setups, scope, hire)
   claim every _, holders in result.holders { holders > 0 }
 
   var tally = Tally {}
@@ -207,4 +214,62 @@ fn Tally.add(edit self, peer: Setup) {
   }
 
   @compared += 1
+}
+
+// Who one hire's items are judged among: the group for each mark, and each of those groups' tally.
+// It's empty if nobody is compared.
+pub type Groups { scopes: Map<Scope, Scope>, tallies: Map<Scope, Tally> }
+  claim every _, scope in @scopes { @tallies.has(scope) }
+
+// How many people in a group have an item. `scope` is none if nobody was compared.
+pub data Count { scope: Scope?, holders: Size, compared: Size }
+
+pub spec fn Count.is_exact(self, setups: [Setup], hire: Profile, item: Name) -> Bool {
+  match @scope {
+    some(scope) => {
+      @compared == group_size(setups, scope, hire)
+        and @holders == holder_count(setups, scope, hire, item)
+    }
+    none => @holders == 0 and @compared == 0
+  }
+}
+
+pub fn Colleagues.groups(self, hire: Profile, min_peers: MinPeers, marks: Set<Scope>) -> Groups {
+  claim every mark in marks {
+    result.scope(mark) == group_for(@setups, mark, hire, min_peers)
+  }
+
+  claim every scope, tally in result.tallies { tally.is_exact(@setups, scope, hire) }
+
+  var scopes = Map<Scope, Scope>(), tallies = Map<Scope, Tally>()
+  for mark in marks {
+    scope = @closest_scope(hire, min_peers, mark) else continue
+    scopes[mark] = scope
+    if not tallies.has(scope) { tallies[scope] = @tally(scope, hire) }
+  }
+
+  Groups { scopes, tallies }
+}
+
+pub fn Groups.scope(self, mark: Scope) -> Scope? { @scopes.get(mark) }
+
+pub fn Groups.size(self, mark: Scope) -> Size {
+  if @scope(mark) is some(scope) { @tallies[scope].compared } else { 0 }
+}
+
+pub fn Groups.count(self, mark: Scope, item: Name) -> Count {
+  scope = @scope(mark) else return Count { scope: none, holders: 0, compared: 0 }
+  tally = @tallies[scope]
+  Count { scope, holders: tally.holders_of(item), compared: tally.compared }
+}
+
+// Returns the items that anyone in any of the groups has.
+pub fn Groups.held_items(self) -> Set<Name> {
+  claim every mark: Scope, item: Name {
+    if @count(mark, item).holders > 0 { result.has(item) }
+  }
+
+  var items = Set<Name>()
+  for _, tally in @tallies { items.extend(tally.holders.keys()) }
+  items
 }

@@ -16,6 +16,7 @@ table kind_title(kind: Kind) -> Str {
   :missing_prerequisite => "missing prerequisite"
   :omission             => "probable omission"
   :rare_extra           => "rare extra"
+  :too_few_peers        => "too few peers"
   :late                 => "late"
   :not_in_catalog       => "not in catalog"
 }
@@ -157,7 +158,19 @@ fn explain(desk: Desk, request: Request, review: Review) -> List<(Finding, Text)
     (Int(finding.kind), matching_key(desk.names.spelling(finding.item)))
   })
 
-  findings.map(finding => (finding, note(desk, request, finding, dependents)))
+  findings.map(finding => {
+    parts = [own_group(review, finding), note(desk, request, finding, dependents)]
+    (finding, parts.filter(text => not text.is_empty()).join("; "))
+  })
+}
+
+// Names the group that a finding's counts are of, unless it's the request's.
+fn own_group(review: Review, finding: Finding) -> Text {
+  if finding.scope != review.scope and finding.scope is some(scope) {
+    scope_title(scope)
+  } else {
+    ""
+  }
 }
 
 fn note(desk: Desk, request: Request, finding: Finding, dependents: Map<Name, List<Name>>) -> Text {
@@ -172,6 +185,11 @@ fn note(desk: Desk, request: Request, finding: Finding, dependents: Map<Name, Li
     }
     :omission => "if added, {arrives}"
     :rare_extra => needed_by else ""
+    :too_few_peers => if request.setup.items.has(finding.item) {
+      "requested"
+    } else {
+      "not requested"
+    }
     :late | :not_in_catalog => arrives
   }
 }

@@ -2,8 +2,8 @@
 import time
 import ./catalog { Catalog }
 import ./names { Name }
-import ./peers { Colleagues, MinPeers, Scope, Tally, group_size, holder_count }
-import ./people { Request }
+import ./peers { Colleagues, Count, Groups, MinPeers, Scope, belongs, group_size, holder_count }
+import ./people { Profile, Request, Setup }
 
 pub type Percent = Int where 0 <= it <= 100
 
@@ -22,9 +22,10 @@ fn Policy.is_rare(self, holders: Size, compared: Size) -> Bool {
 }
 
 // The cases are in the order of the report.
-pub type Kind = missing_prerequisite | omission | rare_extra | late | not_in_catalog
+pub type Kind = missing_prerequisite | omission | rare_extra | too_few_peers | late | not_in_catalog
 
-pub data Finding { kind: Kind, item: Name, holders: Size, compared: Size }
+// The counts are of the item's own group, `scope`, which needn't be the request's if it's marked.
+pub data Finding { kind: Kind, item: Name, scope: Scope?, holders: Size, compared: Size }
 
 // `scope` is none if no group was large enough, and then nobody was compared.
 pub data Review { scope: Scope?, compared: Size, findings: List<Finding> }
@@ -38,6 +39,16 @@ spec fn reports(findings: [Finding], kind: Kind, item: Name) -> Bool {
 
 spec fn has_no_repeats(findings: [Finding]) -> Bool {
   findings.all_distinct(finding => (finding.kind, finding.item))
+}
+
+spec fn item_group(
+  staff: [Setup],
+  hire: Profile,
+  items: Catalog,
+  policy: Policy,
+  item: Name,
+) -> Scope? {
+  peers.group_for(staff, items.mark(item), hire, policy.min_peers)
 }
 
 // An item that arrives on the first day is on time, so it's late if this is above 0.
@@ -70,12 +81,39 @@ pub fn review_request(
 
   claim has_no_repeats(result.findings)
 
-  // The counts are exact.
+  // The counts are exact, and are of the item's own group. With no mark, that's the request's.
   claim every finding in result.findings {
-    finding.compared == result.compared and match result.scope {
-      some(scope) => finding.holders == holder_count(staff, scope, hire, finding.item)
+    finding.scope == item_group(staff, hire, items, policy, finding.item) and match finding.scope {
+      some(scope) => {
+        finding.compared == group_size(staff, scope, hire)
+          and finding.holders == holder_count(staff, scope, hire, finding.item)
+      }
       none => finding.holders == 0 and finding.compared == 0
     }
+  }
+
+  claim every item: Name {
+    if items.mark(item) is :everyone {
+      item_group(staff, hire, items, policy, item) == result.scope
+    }
+  }
+
+  // Nobody is counted who doesn't share what the item goes with.
+  claim every finding in result.findings {
+    if finding.scope is some(scope) {
+      every other: Profile {
+        if belongs(scope, hire, other) { belongs(items.mark(finding.item), hire, other) }
+      }
+    }
+  }
+
+  // A requested item never passes in silence for want of colleagues who share what it goes with.
+  claim every item in asked {
+    if group_size(staff, items.mark(item), hire) < policy.min_peers {
+      result.scope is none or reports(result.findings, :too_few_peers, item)
+    }
+  } by {
+    peers.group_is_within_mark(staff, items.mark(item), hire, policy.min_peers)
   }
 
   // Nobody is told to add or drop an item on the word of too few peers.
@@ -84,27 +122,45 @@ pub fn review_request(
   }
 
   // By default, a veteran's oddity can't pass as normal just because the veteran is one of the
-  // peers.
-  claim if policy == default_policy and result.scope is some(scope) {
+  // peers. A marked item may be reported as having too few of them instead.
+  claim if policy == default_policy {
     every item in asked {
-      if holder_count(staff, scope, hire, item) <= 1 { reports(result.findings, :rare_extra, item) }
+      if item_group(staff, hire, items, policy, item) is some(scope)
+          and holder_count(staff, scope, hire, item) <= 1 {
+        reports(result.findings, :rare_extra, item)
+          or (items.mark(item) is not :everyone and reports(result.findings, :too_few_peers, item))
+      }
     }
   }
 
   // Omissions and extras are all reported, and nothing else is called one.
   claim every item: Name {
     reports(result.findings, :rare_extra, item)
-      == (result.scope is some(scope)
+      == (item_group(staff, hire, items, policy, item) is some(scope)
+        and group_size(staff, scope, hire) >= policy.min_peers
         and asked.has(item)
-        and holder_count(staff, scope, hire, item) * 100 <= result.compared * policy.rare_percent)
+        and holder_count(staff, scope, hire, item) * 100
+          <= group_size(staff, scope, hire) * policy.rare_percent)
   }
 
   claim every item: Name {
     reports(result.findings, :omission, item)
-      == (result.scope is some(scope)
+      == (item_group(staff, hire, items, policy, item) is some(scope)
+        and group_size(staff, scope, hire) >= policy.min_peers
         and not asked.has(item)
         and not reports(result.findings, :missing_prerequisite, item)
-        and holder_count(staff, scope, hire, item) * 100 >= result.compared * policy.common_percent)
+        and holder_count(staff, scope, hire, item) * 100
+          >= group_size(staff, scope, hire) * policy.common_percent)
+  }
+
+  // So are the items whose own group is too small to say.
+  claim every item: Name {
+    reports(result.findings, :too_few_peers, item)
+      == (item_group(staff, hire, items, policy, item) is some(scope)
+        and group_size(staff, scope, hire) < policy.min_peers
+        and (asked.has(item)
+          or (holder_count(staff, scope, hire, item) > 0
+            and not reports(result.findings, :missing_prerequisite, item))))
   }
 
   // So are the items that can't arrive in time, and those whose delivery time is unknown.
@@ -138,36 +194,48 @@ pub fn review_request(
     }
   }
 
-  scope = colleagues.closest_scope(request.setup.profile, policy.min_peers)
-  tally = match scope {
-    some(chosen) => colleagues.tally(chosen, request.setup.profile)
-    none => Tally {}
+  groups = colleagues.groups(request.setup.profile, policy.min_peers, items.marks)
+  needed = items.with_prerequisites(request.setup.items)
+  evidence = Evidence { request, needed, groups, items, policy, today }
+  prove every item: Name {
+    evidence.count(item).scope == item_group(staff, hire, items, policy, item)
+      and evidence.count(item).is_exact(staff, hire, item)
   }
 
-  needed = items.with_prerequisites(request.setup.items)
-  evidence = Evidence { request, needed, tally, items, policy, today }
-  Review { scope, compared: evidence.tally.compared, findings: evidence.findings() }
+  findings = evidence.findings()
+  prove every kind: Kind, item: Name {
+    reports(findings, kind, item) == evidence.supports(kind, item, evidence.count(item))
+  }
+
+  Review { scope: groups.scope(:everyone), compared: groups.size(:everyone), findings }
 }
 
 // All that a request is judged by. `needed` is the requested items with their prerequisites.
 type Evidence {
   request: read Request,
   needed: Set<Name>,
-  tally: Tally,
+  groups: read Groups,
   items: read Catalog,
   policy: Policy,
   today: time.Date,
 }
 
-fn Evidence.supports(self, kind: Kind, item: Name) -> Bool {
+fn Evidence.count(self, item: Name) -> Count { @groups.count(@items.mark(item), item) }
+
+fn Evidence.supports(self, kind: Kind, item: Name, count: Count) -> Bool {
   is_requested = @request.setup.items.has(item)
-  has_peers = @tally.compared >= @policy.min_peers
-  holders = @tally.holders_of(item)
+  has_peers = count.compared >= @policy.min_peers
   match kind {
     :missing_prerequisite => @needed.has(item) and not is_requested
     // A missing prerequisite isn't reported a second time, on weaker grounds.
-    :omission => not @needed.has(item) and has_peers and @policy.is_common(holders, @tally.compared)
-    :rare_extra => is_requested and has_peers and @policy.is_rare(holders, @tally.compared)
+    :omission =>
+      not @needed.has(item) and has_peers and @policy.is_common(count.holders, count.compared)
+    :rare_extra => is_requested and has_peers and @policy.is_rare(count.holders, count.compared)
+    :too_few_peers => {
+      count.scope is not none
+        and not has_peers
+        and (is_requested or (count.holders > 0 and not @needed.has(item)))
+    }
     :late => is_requested and @is_late(item)
     :not_in_catalog => is_requested and not @items.entries.has(item)
   }
@@ -179,9 +247,11 @@ fn Evidence.is_late(self, item: Name) -> Bool {
 }
 
 spec fn Evidence.is_accurate(self, finding: Finding) -> Bool {
-  @supports(finding.kind, finding.item)
-    and finding.holders == @tally.holders_of(finding.item)
-    and finding.compared == @tally.compared
+  count = @count(finding.item)
+  @supports(finding.kind, finding.item, count)
+    and finding.scope == count.scope
+    and finding.holders == count.holders
+    and finding.compared == count.compared
 }
 
 fn Evidence.findings(self) -> List<Finding> {
@@ -189,17 +259,17 @@ fn Evidence.findings(self) -> List<Finding> {
   claim has_no_repeats(result)
   claim every finding in result { @is_accurate(finding) }
   claim every kind: Kind, item: Name {
-    if @supports(kind, item) { reports(result, kind, item) }
+    if @supports(kind, item, @count(item)) { reports(result, kind, item) }
   }
 
   var candidates = copy @needed
-  candidates.extend(@tally.holders.keys())
+  candidates.add_all(@groups.held_items())
 
   var findings = List<Finding>()
   for item in candidates {
     invariant every finding in findings { not _rest.has(finding.item) }
     invariant every kind: Kind, done: Name {
-      if candidates.has(done) and not _rest.has(done) and @supports(kind, done) {
+      if candidates.has(done) and not _rest.has(done) and @supports(kind, done, @count(done)) {
         reports(findings, kind, done)
       }
     }
@@ -214,10 +284,11 @@ fn Evidence.findings_on(self, item: Name) -> List<Finding> {
   claim has_no_repeats(result)
   claim every finding in result { finding.item == item and @is_accurate(finding) }
   claim every kind: Kind {
-    if @supports(kind, item) { reports(result, kind, item) }
+    if @supports(kind, item, @count(item)) { reports(result, kind, item) }
   }
 
-  holders = @tally.holders_of(item)
-  kinds = Kind.all.filter(kind => @supports(kind, item))
-  kinds.map(kind => Finding { kind, item, holders, compared: @tally.compared })
+  count = @count(item)
+  Count { scope, holders, compared } = count
+  kinds = Kind.all.filter(kind => @supports(kind, item, count))
+  kinds.map(kind => Finding { kind, item, scope, holders, compared })
 }
