@@ -20,10 +20,15 @@ data Hire { number: PersonNumber, person: Person, days_left: DaysLeft }
 // An item only needs later items, so that there's no circle, which the program would refuse.
 data Listing { days: Small, needs: [Bool; 4] }
 
+// Whether an item goes with the role, the team and the site.
+type Mark = [Bool; 3]
+const label_names: List<Text> = ["role", "team", "site"]
+
 data World {
   staff: List<Person>,
   hires: [Hire; 3],
   listings: [Listing; 4],
+  marks: [Mark?; 4],
   spare_peers: Small,
   common: Small,
   rare: Small,
@@ -55,6 +60,13 @@ fn World.wait(self, item: Int) -> Int {
   @listings[item].days + (@needs(item).map(needed => @wait(needed)).max() else 0)
 }
 
+// Returns the positions of the labels that the item goes with.
+fn World.goes_with(self, item: Int) -> List<Int> {
+  if item >= @listings.size { return [] }
+  mark = @marks[item] else return []
+  [0, 1, 2].filter(at => mark[at])
+}
+
 // Each group is the positions of the labels that have to match.
 const groups: List<(Text, List<Int>)> = [
   ("same role, team and site", [0, 1, 2]),
@@ -77,15 +89,17 @@ fn World.settled(self) -> List<(Int, Person)> {
   settled
 }
 
+fn World.members(self, hire: Person, positions: [Int]) -> List<Person> {
+  @settled().map(numbered => numbered.1).filter(other => {
+    positions.all(at => hire.labels[at] != :blank and hire.labels[at] == other.labels[at])
+  })
+}
+
 // Returns the peers, and the lines that say how they were chosen.
 fn World.closest_group(self, hire: Person) -> (List<Person>, Text) {
-  settled = @settled().map(numbered => numbered.1)
   var too_small = List<Text>()
   for (title, positions) in groups {
-    members = settled.filter(other => {
-      positions.all(at => hire.labels[at] != :blank and hire.labels[at] == other.labels[at])
-    })
-
+    members = @members(hire, positions)
     if members.size >= @min_peers() {
       var lines = "  Compared with {members.size.with_noun("peer")}: {title}.\n"
       if not too_small.is_empty() { lines += "  Widened from: {too_small.join("; ")}.\n" }
@@ -95,27 +109,48 @@ fn World.closest_group(self, hire: Person) -> (List<Person>, Text) {
     too_small.push("{title} ({members.size})")
   }
 
-  reason = "the whole company has {settled.size.with_noun("current setup")}, "
+  reason = "the whole company has {@settled().size.with_noun("current setup")}, "
     + "and the minimum is {@min_peers()}"
   ([], "  Not compared with peers: {reason}.\n")
+}
+
+// Returns the people that an item is counted among, and their group's name unless it's the
+// request's.
+fn World.item_group(self, hire: Person, item: Int) -> (List<Person>, Text) {
+  if @goes_with(item).is_empty() or @settled().size < @min_peers() {
+    return (@closest_group(hire).0, "")
+  }
+
+  allowed =
+    groups.filter(((title, _)) => @goes_with(item).all(at => title.contains(label_names[at])))
+  large = groups.filter(((_, positions)) => @members(hire, positions).size >= @min_peers())
+  own = allowed.first_where(group => large.has(group)) else allowed[allowed.size - 1]
+  (@members(hire, own.1), if own == large[0] { "" } else { own.0 })
 }
 
 const kinds: List<Text> = [
   "missing prerequisite",
   "probable omission",
   "rare extra",
+  "too few peers",
   "late",
   "not in catalog",
 ]
 
 // Returns the kind and the item of each finding.
 fn World.findings(self, hire: Hire) -> List<(Text, Int)> {
-  members = @closest_group(hire.person).0
+  item_groups = all_items.map(item => @item_group(hire.person, item).0)
   var findings = List<(Text, Int)>()
   for kind in kinds {
     for item in all_items {
+      members = item_groups[item]
       holders = members.count(member => member.has[item])
-      share = if members.is_empty() { none } else { some(F64(holders * 100) / F64(members.size)) }
+      share = if members.size < @min_peers() {
+        none
+      } else {
+        some(F64(holders * 100) / F64(members.size))
+      }
+
       is_asked = hire.person.has[item]
       is_needed = hire.person.items().any(other => @depends_on(other, item))
       applies = match kind {
@@ -124,6 +159,11 @@ fn World.findings(self, hire: Hire) -> List<(Text, Int)> {
           not is_needed and not is_asked and share is some(s) and s >= F64(@common_percent())
         }
         "rare extra" => is_asked and share is some(s) and s <= F64(@rare_percent())
+        "too few peers" => {
+          @settled().size >= @min_peers()
+            and share is none
+            and (is_asked or (holders > 0 and not is_needed))
+        }
         "late" => is_asked and item < 4 and @wait(item) > hire.days_left
         else => is_asked and item == 4
       }
@@ -162,15 +202,17 @@ fn World.needed_by(self, hire: Hire, item: Int) -> Text {
 }
 
 fn World.finding_lines(self, hire: Hire) -> Text {
-  members = @closest_group(hire.person).0
   rows: List<List<Text>> = @findings(hire).map(((kind, item)) => {
-    note = match kind {
+    (members, group) = @item_group(hire.person, item)
+    rest = match kind {
       "missing prerequisite" => "{@needed_by(hire, item)}; if added, {@arrival(hire, item)}"
       "probable omission" => "if added, {@arrival(hire, item)}"
       "rare extra" => @needed_by(hire, item)
+      "too few peers" => if hire.person.has[item] { "requested" } else { "not requested" }
       else => @arrival(hire, item)
     }
 
+    note = if group != "" and rest != "" { "{group}; {rest}" } else { group + rest }
     holders = members.count(member => member.has[item])
     [kind, item_names[item], "{holders} of {members.size.with_noun("peer")}", note]
   })
@@ -306,9 +348,10 @@ fn csv_text(heading: Str, people: [(Text, Person)]) -> Text {
 }
 
 fn World.report(self) -> Text {
-  var items = "item,delivery_days,prerequisites\n"
+  var items = "item,delivery_days,prerequisites,goes_with\n"
   for item, listing in @listings {
-    items += "{item_names[item]},{listing.days},{item_cell(@needs(item))}\n"
+    mark = @goes_with(item).map(at => label_names[at]).join(";")
+    items += "{item_names[item]},{listing.days},{item_cell(@needs(item))},{mark}\n"
   }
 
   setups = csv_text("person", List.filled_by(@staff.size, at => ("p{at}", @staff[at])))
@@ -337,6 +380,11 @@ fn report_on(items: Str, setups: Str, requests: Str, policy: Policy) -> Text {
 }
 
 test "the report agrees with a plain model" (world: World) {
+  unmarked = World { ..world, marks: [none; 4] }
+  expect unmarked.report() == unmarked.expected_report()
+}
+
+test "the report agrees with a plain model when items are marked" (world: World) {
   expect world.report() == world.expected_report()
 }
 
