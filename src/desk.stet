@@ -3,7 +3,7 @@ import time
 import ./catalog { Catalog }
 import ./names { Name, Names }
 import ./peers { Colleagues }
-import ./people { Profile, Request, Setup }
+import ./people { Request, Setup }
 import ./review { Policy, Review }
 
 pub type Desk {
@@ -67,8 +67,7 @@ pub fn Desk.uncatalogued_items(self) -> Map<Name, Size> {
     holders == @colleagues.setups.count(setup => setup.items.has(item))
   }
 
-  company = @colleagues.tally(:everyone, Profile { role: none, team: none, site: none })
-  company.holders.filter((item, _) => not @catalog.entries.has(item))
+  @colleagues.company_tally().holders.filter((item, _) => not @catalog.entries.has(item))
 }
 
 // Returns them in the order of the setups. Their items may just not have been recorded.

@@ -197,6 +197,47 @@ pub fn Colleagues.tally(self, scope: Scope, hire: Profile) -> Tally {
   tally
 }
 
+pub fn Colleagues.company_tally(self) -> Tally {
+  claim result.compared == @setups.size
+  claim every item: Name {
+    result.holders_of(item) == @setups.count(setup => setup.items.has(item))
+  }
+
+  claim every _, holders in result.holders { holders > 0 }
+
+  @tally(:everyone, Profile { role: none, team: none, site: none })
+}
+
+// Like `belongs`, this is kept apart from the code that it judges.
+pub spec fn is_in(setup: Setup, facet: Facet, name: Name) -> Bool {
+  (facet is :role and setup.profile.role == name)
+    or (facet is :team and setup.profile.team == name)
+    or (facet is :site and setup.profile.site == name)
+}
+
+// Tallies every role, every team or every site in one pass. A blank isn't one.
+pub fn Colleagues.tallies_by(self, facet: Facet) -> Map<Name, Tally> {
+  claim every setup in @setups {
+    every name: Name {
+      if is_in(setup, facet, name) { result.has(name) }
+    }
+  }
+
+  claim every name, tally in result {
+    tally.compared == @setups.count(setup => is_in(setup, facet, name)) and every item: Name {
+      tally.holders_of(item)
+        == @setups.count(setup => is_in(setup, facet, name) and setup.items.has(item))
+    }
+  }
+
+  var tallies = Map<Name, Tally>()
+  for setup in @setups {
+    if setup.profile.get(facet) is some(name) { tallies.get_or_insert(name, Tally {}).add(setup) }
+  }
+
+  tallies
+}
+
 fn Tally.add(edit self, peer: Setup) {
   claim @compared == old @compared + 1
   claim every item: Name {

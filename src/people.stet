@@ -6,8 +6,16 @@ import ./sheet { Row }
 // A part that was left blank is none.
 pub data Profile { role: Name?, team: Name?, site: Name? }
 
-// The parts of a profile that an item can go with.
+// The parts of a profile that an item can go with, in the order that settles a tie.
 pub type Facet = role | team | site
+
+pub fn Profile.get(self, facet: Facet) -> Name? {
+  match facet {
+    :role => @role
+    :team => @team
+    :site => @site
+  }
+}
 
 // What one person has, or has asked for.
 pub data Setup { person: Name, profile: Profile, items: Set<Name> }

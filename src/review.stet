@@ -13,11 +13,11 @@ pub data Policy { min_peers: MinPeers, common_percent: Percent, rare_percent: Pe
 pub const default_policy = Policy { min_peers: 5, common_percent: 80, rare_percent: 20 }
 
 // Both tests multiply out, so that rounding can't move an item across a threshold.
-fn Policy.is_common(self, holders: Size, compared: Size) -> Bool {
+pub fn Policy.is_common(self, holders: Size, compared: Size) -> Bool {
   holders * 100 >= compared * @common_percent
 }
 
-fn Policy.is_rare(self, holders: Size, compared: Size) -> Bool {
+pub fn Policy.is_rare(self, holders: Size, compared: Size) -> Bool {
   holders * 100 <= compared * @rare_percent
 }
 
