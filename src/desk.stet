@@ -5,6 +5,7 @@ import ./names { Name, Names }
 import ./peers { Colleagues }
 import ./people { Request, Setup }
 import ./review { Policy, Review }
+import ./suggest { Fit }
 
 pub type Desk {
   pub readonly names: Names,
@@ -53,6 +54,13 @@ pub fn Desk.reviews(self) -> List<Review> {
   }
 
   @requests.map(request => review.review_request(request, @colleagues, @catalog, @policy, @today))
+}
+
+// Returns what each unmarked item may go with, by the same evidence and thresholds as the reviews.
+pub fn Desk.suggestions(self) -> Map<Name, Fit> {
+  claim identical(result, suggest.best_fits(@colleagues, @catalog, @policy, @names))
+
+  suggest.best_fits(@colleagues, @catalog, @policy, @names)
 }
 
 // Returns how many colleagues hold each item that the catalog lacks, which may be a typo.

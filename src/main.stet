@@ -1,4 +1,4 @@
-// hirecheck --requests FILE --setups FILE --catalog FILE
+// hirecheck --requests FILE --setups FILE --catalog FILE [--suggest]
 import cli
 import io
 import system
@@ -23,6 +23,7 @@ data Options {
   min_peers: MinPeers = default_policy.min_peers,  // widen a peer group smaller than this
   common: Percent = default_policy.common_percent,  // expected at or above this share of peers
   rare: Percent = default_policy.rare_percent,  // rare at or below this share of peers
+  suggest: Bool,  // in place of the report, suggest what to put in goes_with
 } where rare < common, "--rare has to be below --common"
 
 Options is cli.Cli { common as "--common PERCENT", rare as "--rare PERCENT" }
@@ -80,6 +81,15 @@ fn load(options: Options) -> Desk {
   Desk(names, items, setups, requests, policy, options.today else local_today())
 }
 
+// Returns the outcome's exit code, unless the text couldn't be written.
+fn print(text: Str, outcome: Exit) -> u8 {
+  io.with_stdout(add => add(text)) catch e {
+    return io.report(Exit.lost_output.code, "hirecheck: the report is incomplete: {e}")
+  }
+
+  outcome.code
+}
+
 fn main() -> u8 {
   // The report is made from the desk that was loaded, and from that desk's own reviews.
   claim before report.as_text(shown_desk, shown_reviews) {
@@ -89,11 +99,25 @@ fn main() -> u8 {
         and found == shown_reviews)
   }
 
-  // It exits with 0 if every request was compared and has no findings, and otherwise with 1, unless
-  // the input or the output failed.
+  // So are the suggestions.
+  claim before report.suggestions_as_text(shown_desk, shown_fits) {
+    (last load(_) returned loaded and identical(loaded, shown_desk))
+      and (last Desk.suggestions(asked) returned found
+        and identical(asked, shown_desk)
+        and identical(found, shown_fits))
+  }
+
+  // Unless the input or the output failed, it exits with 0 for --suggest. Otherwise it exits with 0
+  // if every request was compared and has no findings, and with 1 if not.
   claim if result <= 1 {
-    any Desk.reviews(_) returned found {
-      (result == 0) == every one in found { one.scope is not none and one.findings.is_empty() }
+    any load(given) returned _ {
+      if given.suggest {
+        result == 0
+      } else {
+        any Desk.reviews(_) returned found {
+          (result == 0) == every one in found { one.scope is not none and one.findings.is_empty() }
+        }
+      }
     }
   }
 
@@ -102,10 +126,11 @@ fn main() -> u8 {
     return io.report(Exit.bad_input.code, "hirecheck: {system.unquoted_line(e.message)}")
   }
 
-  reviews = desk.reviews()
-  io.with_stdout(add => add(report.as_text(desk, reviews))) catch e {
-    return io.report(Exit.lost_output.code, "hirecheck: the report is incomplete: {e}")
+  if options.suggest {
+    return print(report.suggestions_as_text(desk, desk.suggestions()), :clear)
   }
 
-  if reviews.all(review => review.is_clear()) { Exit.clear.code } else { Exit.needs_a_look.code }
+  reviews = desk.reviews()
+  outcome: Exit = if reviews.all(review => review.is_clear()) { :clear } else { :needs_a_look }
+  print(report.as_text(desk, reviews), outcome)
 }

@@ -603,3 +603,75 @@ test "marks change nothing if the whole company is too small" with scenarios {
     expect run_check("--min-peers 11") == CommandResult { exit_code: 1, stdout: expected }
   })
 }
+
+test "suggestions replace the report, and leave out pending hires and marked items" with scenarios {
+  with_example(() => {
+    items = """
+      Laptop,3,,
+      Oslo badge,2,,site
+      Lisbon badge,2,,
+      IDE,1,,
+      Core drive,1,,
+      CRM,1,,
+      Ledger,1,,
+
+      """
+    write_file("catalog", marked_catalog_heading + items)
+    setups = """
+      Dana,Engineer,Core,Oslo,Laptop;IDE;Core drive;Oslo badge;Lisbon badge;Pager
+      Erik,Engineer,Core,Oslo,Laptop;IDE;Core drive;Oslo badge;Pager
+      Farah,Engineer,Core,Oslo,Laptop;IDE;Core drive;Oslo badge;Pager
+      Gil,Engineer,Core,Oslo,Laptop;IDE;Core drive;Oslo badge;Pager
+      Hana,Engineer,Core,Lisbon,Laptop;IDE;Core drive;Lisbon badge;Pager
+      Ida,Engineer,Web,Oslo,Laptop;IDE;Oslo badge
+      Ivo,Seller,Sales,Lisbon,Laptop;CRM;Lisbon badge
+      Jo,Seller,Sales,Lisbon,Laptop;CRM;Lisbon badge
+      Kemi,Seller,Sales,Lisbon,Laptop;CRM;Lisbon badge
+      Luis,Seller,Sales,Lisbon,Laptop;CRM;Lisbon badge
+      Mei,Seller,Sales,Lisbon,Laptop;CRM
+      Noor,Buyer,Finance,,Laptop;Ledger
+      Omar,Buyer,Finance,,Laptop;Ledger
+      Pia,Buyer,Finance,,Laptop;Ledger
+      Rui,Buyer,Finance,,Laptop;Ledger
+      Ann,Buyer,Finance,Lisbon,Laptop;Ledger;Lisbon badge
+
+      """
+    write_file("setups", setup_heading + setups)
+    write_file("requests", request_heading + "Ann,Buyer,Finance,Lisbon,2027-01-09,Laptop\n")
+    expected = """
+      Core drive may go with team: Core 5 of 5, others 0 of 10.
+      CRM may go with role: Seller 5 of 5, others 0 of 10.
+      IDE may go with role: Engineer 6 of 6, others 0 of 9.
+      Lisbon badge may go with site: Lisbon 5 of 6, others 1 of 9.
+
+      """
+    expect run_check("--suggest") == CommandResult { stdout: expected }
+  })
+}
+
+test "it says so if there are no suggestions" with scenarios {
+  with_two_sites(() => {
+    write_file("catalog", "item,delivery_days,prerequisites\nLaptop,3,\nOslo badge,2,\n")
+    expect run_check("--suggest --min-peers 6") == CommandResult { stdout: "No suggestions.\n" }
+  })
+}
+
+test "all three files are checked before anything is suggested" with scenarios {
+  with_two_sites(() => {
+    file = each("catalog", "setups", "requests")
+    write_file(file, "nonsense\n")
+    column = if file == "catalog" { "item" } else { "person" }
+    expect run_check("--suggest") == refusal("{file}: line 1: there's no column \"{column}\"")
+  })
+}
+
+test "a suggestion writes names as findings and headings do" with scenarios {
+  with_engineers(() => {
+    item = "\u{200e}x\u{1b}[2J\ty"
+    write_file("catalog", small_catalog + "{item},1,\n")
+    write_file("setups", setup_heading + "Al,,\"A\u{1b}[2J\nb\",,{item.upper_ascii()}\nBo,,,,\n")
+    expect run_check("--suggest --min-peers 1") == CommandResult {
+      stdout: "x\u{fffd}[2J\u{fffd}y may go with team: A\u{fffd}[2J\u{fffd}b 1 of 1, others 0 of 1.\n",
+    }
+  })
+}

@@ -1,4 +1,4 @@
-// Puts the reviews into words.
+// Puts the reviews, or the suggestions, into words.
 import printf
 import time
 import unicode
@@ -8,6 +8,7 @@ import ./names { Name, matching_key }
 import ./peers { Scope }
 import ./people { Request, Setup }
 import ./review { Finding, Kind, Review }
+import ./suggest { Fit }
 
 // How many entries each of the report's last lines may list.
 const max_listed = 20
@@ -37,6 +38,26 @@ pub fn as_text(desk: Desk, reviews: [Review]) -> Text {
   for at, request in desk.requests { text += section(desk, request, reviews[at]) + "\n" }
 
   text + summary(desk, reviews) + doubtful_setups(desk)
+}
+
+pub fn suggestions_as_text(desk: Desk, fits: Map<Name, Fit>) -> Text {
+  if fits.is_empty() { return "No suggestions.\n" }
+
+  var text = ""
+  for item in fits.keys().sorted_by(item => matching_key(desk.names.spelling(item))) {
+    fit = fits[item]
+    name = printf.replace_control_chars(desk.names.spelling(fit.name))
+    text += "{item_title(desk, item)} may go with {fit.facet.name}: "
+      + "{name} {fit.holders.with_commas()} of {fit.members.with_commas()}, "
+      + "others {fit.other_holders.with_commas()} of {fit.others.with_commas()}.\n"
+  }
+
+  text
+}
+
+// An item goes through a table, as a finding's does, which drops its direction marks.
+fn item_title(desk: Desk, item: Name) -> Text {
+  unicode.format_table([[desk.names.spelling(item)]], []).trim_end()
 }
 
 fn section(desk: Desk, request: Request, review: Review) -> Text {
@@ -126,10 +147,8 @@ fn doubtful_setups(desk: Desk) -> Text {
     .entry_list()
     .sorted_by(held => { (-held.value, matching_key(desk.names.spelling(held.key))) })
 
-  // An item goes through a table, as a finding's does, which drops its direction marks.
   item_line = list_line("Held by colleagues but not in the catalog", items, held => {
-    item = unicode.format_table([[desk.names.spelling(held.key)]], [])
-    "{item.trim_end()} ({held.value.with_commas()})"
+    "{item_title(desk, held.key)} ({held.value.with_commas()})"
   })
 
   people_line = list_line("Colleagues with no items", desk.colleagues_with_no_items(), person => {

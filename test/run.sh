@@ -23,6 +23,7 @@ expect_exit 1 check --today 9998-12-28 > out
 grep -F 'arrives 9999-01-02, 1 day late' out
 
 if [ -w /dev/full ]; then expect_exit 3 check > /dev/full; fi
+if [ -w /dev/full ]; then expect_exit 3 check --suggest > /dev/full; fi
 
 # These zones never share a date. The date is read twice, in case midnight passes.
 for zone in EAST-14 WEST+12; do
