@@ -347,7 +347,9 @@ fn csv_text(heading: Str, people: [(Text, Person)]) -> Text {
   "{heading},role,team,site,items\n{first_rows}{later_rows}"
 }
 
-fn World.report(self) -> Text {
+fn World.report(self) -> Text { report_on(@desk()) }
+
+fn World.desk(self) -> Desk {
   var items = "item,delivery_days,prerequisites,goes_with\n"
   for item, listing in @listings {
     mark = @goes_with(item).map(at => label_names[at]).join(";")
@@ -366,18 +368,19 @@ fn World.report(self) -> Text {
     rare_percent: @rare_percent(),
   }
 
-  report_on(items, setups, requests, policy)
+  desk_for(items, setups, requests, policy)
 }
 
-fn report_on(items: Str, setups: Str, requests: Str, policy: Policy) -> Text {
+fn desk_for(items: Str, setups: Str, requests: Str, policy: Policy) -> Desk {
   var names = Names()
   loaded_items = catalog.read_catalog(items, edit names)
   loaded_setups = people.read_setups(setups, edit names)
   loaded_requests = people.read_requests(requests, edit names)
   today = time.Date.of(2027, 1, 28) else panic("that's a date")
-  desk = Desk(names, loaded_items, loaded_setups, loaded_requests, policy, today)
-  as_text(desk, desk.reviews())
+  Desk(names, loaded_items, loaded_setups, loaded_requests, policy, today)
 }
+
+fn report_on(desk: Desk) -> Text { as_text(desk, desk.reviews()) }
 
 test "the report agrees with a plain model" (world: World) {
   unmarked = World { ..world, marks: [none; 4] }
@@ -386,6 +389,50 @@ test "the report agrees with a plain model" (world: World) {
 
 test "the report agrees with a plain model when items are marked" (world: World) {
   expect world.report() == world.expected_report()
+}
+
+// Returns a line for each role, team or site that fits the item, with its number of exceptions.
+// They're in the order that settles a tie.
+fn World.fits(self, item: Int) -> List<(Int, Text)> {
+  staff = @settled().map(numbered => numbered.1)
+  var fits = List<(Int, Text)>()
+  for at, label_name in label_names {
+    for label in [Label.a, Label.b] {
+      inside = staff.filter(person => person.labels[at] == label)
+      outside = staff.filter(person => person.labels[at] != label)
+      if inside.size < @min_peers() or outside.size < @min_peers() { continue }
+
+      held_inside = inside.count(person => person.has[item])
+      held_outside = outside.count(person => person.has[item])
+      if F64(held_inside * 100) / F64(inside.size) < F64(@common_percent()) { continue }
+      if F64(held_outside * 100) / F64(outside.size) > F64(@rare_percent()) { continue }
+
+      line = "{item_names[item]} may go with {label_name}: {label.name} "
+        + "{held_inside} of {inside.size}, others {held_outside} of {outside.size}.\n"
+      fits.push((staff.count(person => person.has[item] != (person.labels[at] == label)), line))
+    }
+  }
+
+  fits
+}
+
+fn World.expected_suggestions(self) -> Text {
+  var text = ""
+  for item in 0..@listings.size {
+    if not @goes_with(item).is_empty() { continue }
+    if @fits(item).min_by(fit => fit.0) is some(best) { text += best.1 }
+  }
+
+  if text.is_empty() { "No suggestions.\n" } else { text }
+}
+
+test "the suggestions agree with a plain model" (drawn: World) {
+  // Fits are scarce in a drawn company, so it's also tried with no marks and the loosest options.
+  loose = World { ..drawn, marks: [none; 4], spare_peers: 0, common: 0, rare: 3 }
+  for world in [drawn, loose] {
+    desk = world.desk()
+    expect suggestions_as_text(desk, desk.suggestions()) == world.expected_suggestions()
+  }
 }
 
 // A World has one uncatalogued item and few people, so this tries the order and length of the
@@ -418,7 +465,8 @@ test "the last lines are in order, and account for all that they leave out" (
   }
 
   items = "item,delivery_days,prerequisites\nDock,1,\n"
-  expect report_on(items, setups, "person,role,team,site,first_day,items\n", review.default_policy)
+  desk = desk_for(items, setups, "person,role,team,site,first_day,items\n", review.default_policy)
+  expect report_on(desk)
     == "Checked 0 requests as of {date(0)}: 0 to look at, with 0 findings.\n"
       + last_lines(uncatalogued, written.map(at => letters[at]))
 }
