@@ -63,3 +63,5 @@ None.
   least 75% of the items on either list are on both. In a tie, it names the first in the file.
 - Requests are reported in the file's order, and findings by kind and then by item.
 - A suggestion names one role, team or site, and never a combination such as "role;site".
+- `--suggest` loads its input as the report does, so it too needs `--today` if the local time zone
+  can't be found.

@@ -28,6 +28,7 @@ The [report](example/report.txt) begins:
 | `--min-peers N` | 5 | a smaller peer group is widened |
 | `--common PERCENT` | 80 | an item is a probable omission if at least this share of peers have it |
 | `--rare PERCENT` | 20 | an item is a rare extra if at most this share of peers have it |
+| `--suggest` | | print [suggestions for `goes_with`](#suggesting-marks) in place of the report |
 
 It exits with 0 if all is clear, 1 if a request has findings or couldn't be compared, 2 if the input
 can't be used, and 3 if the report couldn't be written. It changes no files.
@@ -39,7 +40,7 @@ Three UTF-8 CSV files with headings. Columns may come in any order, and others a
 |-|-|
 | `--requests` | `person`, `role`, `team`, `site`, `first_day` (as 2027-01-18), `items` |
 | `--setups` | `person`, `role`, `team`, `site`, `items` |
-| `--catalog` | `item`, `delivery_days`, `prerequisites` |
+| `--catalog` | `item`, `delivery_days`, `prerequisites`, and optionally `goes_with` |
 
 Separate the items in a cell with semicolons or line breaks. In any name, case, extra spaces and
 invisible marks don't matter, and the apostrophes ' ‘ ’ and ʼ are one mark. Accents and other
@@ -84,27 +85,80 @@ or exit code. The number is how many people hold the item. The most held comes f
 and people come in the order of their first rows. A line lists 20 at most, and then ends like
 `; and 2 more.`
 
+## Items that go with a role, team or site
+Widening can misjudge an item: the first engineer in Lisbon is compared with engineers in Oslo, who
+all have an Oslo badge. To prevent that, mark the item in the catalog's `goes_with` column:
+
+    item,delivery_days,prerequisites,goes_with
+    Laptop,3,,
+    Lisbon badge,2,,site
+    Core drive,4,,team
+    Lab key,1,,role;site
+
+A cell lists any of `role`, `team` and `site`, separated and matched as items are. Any other word, or
+a second such column, refuses the file. Prerequisites don't pass marks on, in either direction.
+
+A marked item has its own group: the first of the eight that's large enough and whose name includes
+everything in the cell. For `site`, those are groups 1, 3, 5 and 7. If none is large enough, it's the
+widest of them. Every finding about the item gives that group's counts, and its note begins with the
+group's name unless that's the request's group:
+
+    - probable omission  Lisbon badge  5 of 5 peers  same site; if added, arrives 2027-01-10
+    - too few peers      Core drive    4 of 4 peers  same team; requested
+    - too few peers      Core pager    1 of 4 peers  same team; not requested
+
+If the group is too small, the item is neither an omission nor a rare extra. It's reported as `too few
+peers` if it's requested, or if someone in the group has it and it isn't a missing prerequisite. That
+counts in the summary and the exit code like any finding. "Compared with" and "Widened from" still
+describe the request's group. If the whole company is too small, marks change nothing.
+
+### Suggesting marks
+`--suggest` reads and checks the same three files, prints suggestions in place of the report, and exits
+with 0 if that succeeds. For the example above, it prints:
+
+    Code repository may go with role: Engineer 6 of 6, others 0 of 5.
+    CRM may go with role: Account manager 5 of 5, others 0 of 6.
+    Headset may go with role: Account manager 4 of 5, others 1 of 6.
+    Monitor may go with role: Engineer 5 of 6, others 1 of 5.
+    VPN may go with role: Engineer 6 of 6, others 0 of 5.
+
+One role, team or site, never a blank, fits an unmarked catalog item if:
+- it has at least `--min-peers` colleagues, and there are at least that many others, blanks included
+- at least `--common` percent of its colleagues have the item, and at most `--rare` percent of the
+  others do
+
+Each item's line gives the fit with the fewest exceptions: its colleagues without the item, plus the
+others with it. Ties go to role, then team, then site, and then by name. Pending hires aren't counted.
+If nothing fits, it prints `No suggestions.`
+
 ## What's proved, and what's tested
 Proved, for any setups, requests and catalog once they've been read:
 - Each of the eight groups has exactly the colleagues that its name says, and a blank matches nobody.
-- The peer group is the closest one with at least the minimum, and no omission or rare extra rests on
-  fewer peers. Nobody is compared with other jobs while enough colleagues have their role.
+- The request's group is the closest one with at least the minimum, and it has no other jobs in it
+  while enough colleagues have the hire's role. That's an unmarked item's group too.
+- A marked item's group is the one described above, and has nobody who doesn't share what the item
+  goes with. No omission or rare extra rests on fewer peers than the minimum.
 - Anyone with a pending request is left out of the evidence, and nobody else is. So a request's review
   doesn't depend on what the other requests say, only on whose setups they leave out.
-- Each finding's two counts are exact for that group, and no person is counted twice.
-- Exactly the items that meet the thresholds are called rare extras or omissions, except that a
-  missing prerequisite isn't also called an omission. With the default options, a requested item that
-  at most one of the peers has is always a rare extra.
-- An item in the catalog has its own row's days and prerequisites. Its wait is its own delivery time
-  plus its slowest prerequisite's wait. Exactly the requested catalog items whose wait ends after the
-  first day are called late, and exactly the other requested items are called not in the catalog.
+- Each finding's two counts are exact for its item's group, and no person is counted twice.
+- Exactly the items that meet the thresholds in a large enough group are called rare extras or
+  omissions, except that a missing prerequisite isn't also called an omission. With the default
+  options, a requested item that at most one person in such a group has is always a rare extra.
+- Exactly the items described above are reported as having too few peers. So a requested item that
+  can't be judged is always reported, unless the whole request couldn't be compared.
+- An item in the catalog has its own row's days, prerequisites and mark. Its wait is its own delivery
+  time plus its slowest prerequisite's wait. Exactly the requested catalog items whose wait ends after
+  the first day are called late, and exactly the requested items that it lacks are called not in the
+  catalog.
 - Exactly the prerequisites that a request needs and lacks, however indirect, are called missing.
 - No finding is listed twice.
 - The lists for the report's last two lines have exactly the colleagues' items that aren't in the
   catalog, each with its exact number of holders, and exactly the colleagues with no items, once each.
 - Each request gets its own review, in order, under the options' thresholds and any `--today`. Those
   reviews are what the report is given. An exit code of 0 means that every request was compared and
-  has no findings, and 1 means that one wasn't compared, or has some.
+  has no findings, and 1 means that one wasn't compared, or has some. With `--suggest`, it's never 1.
+- Exactly the unmarked catalog items that have a fit get a suggestion. Its four counts are exact and
+  leave out pending hires, and no other fit has fewer exceptions.
 
 The proofs start once the rows have been gathered into people and catalog items, and stop before the
 report is put into words. They cover the runs that finish: overflow and indexes are checked at run
@@ -112,17 +166,20 @@ time.
 
 Only tested:
 - Reading the files and options, and finding the local date. That includes that each file is used for
-  what its option says, that every row reaches its person or the catalog, and that ditto marks are
-  refused.
+  what its option says, that every row reaches its person or the catalog, that a `goes_with` cell
+  becomes the right mark, and that ditto marks are refused.
 - Which spellings are the same name. Someone whose name is spelled in two ways is two people to the
   proofs, so a new hire's own setup can then count as evidence.
 - The report's text, with its notes, its "Widened from" counts, the copy hint and the summary. That
   includes putting the last two lines in order, and cutting them short at 20.
+- Which of two equally good fits is suggested, and the suggestions' order and wording.
 - The exit codes 2 and 3.
 
-One test runs generated companies from CSV text to the report, and compares every character with a
-plain model's. They're small, with up to three requests and five items, and include people with
-several rows and first days that have passed.
+Tests run generated companies from CSV text to the report and the suggestions, and compare every
+character with a plain model's. They're small, with up to three requests and five items, and include
+marked items, people with several rows and first days that have passed.
 
 The time grows with requests times setups. Comparing each of 500 requests with all of 100,000
-colleagues takes about 15 seconds and 250 MB, and 3,000 requests take a minute or more.
+colleagues takes about 15 seconds and 250 MB, and 3,000 requests take a minute or more. Suggestions
+for 100,000 colleagues, 2,000 items and 1,000 teams take about a second if each person has 20 items,
+and about 6 seconds and 1.7 GB if each has 200.

@@ -649,6 +649,20 @@ test "suggestions replace the report, and leave out pending hires and marked ite
   })
 }
 
+test "the example gives the suggestions in README.md" with scenarios {
+  with_example(() => {
+    expected = """
+      Code repository may go with role: Engineer 6 of 6, others 0 of 5.
+      CRM may go with role: Account manager 5 of 5, others 0 of 6.
+      Headset may go with role: Account manager 4 of 5, others 1 of 6.
+      Monitor may go with role: Engineer 5 of 6, others 1 of 5.
+      VPN may go with role: Engineer 6 of 6, others 0 of 5.
+
+      """
+    expect run_check("--suggest") == CommandResult { stdout: expected }
+  })
+}
+
 test "it says so if there are no suggestions" with scenarios {
   with_two_sites(() => {
     write_file("catalog", "item,delivery_days,prerequisites\nLaptop,3,\nOslo badge,2,\n")
