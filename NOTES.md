@@ -9,7 +9,7 @@ None.
    a role, team or site, has its own group: the closest large one that shares those with the hire, or
    else the widest that does. An item's peers, in these rules, are the people in its group.
 3. A pending request is never evidence, for itself or for another request. Nor is a hire's own setup,
-   whichever of the four apostrophes is typed.
+   whichever of the four apostrophes is typed, and even if `--site` skips their request.
 4. Each finding says exactly how many peers have the item, and how many were compared. A person counts
    once, however many rows they have. A suggestion's counts are exact too, and leave out pending hires.
 5. If an item has enough peers, it's reported when most have it and the request lacks it, and when it's
@@ -17,13 +17,16 @@ None.
 6. A requested item that can't arrive by the first day is always reported, even if a prerequisite is
    the cause.
 7. A prerequisite that the request lacks is always reported, and nothing else is called one.
-8. Every request gets its own review, in which no finding is listed twice.
+8. Every request that `--site` doesn't skip gets its own review, in which no finding is listed twice.
 9. A pair of ditto marks, each alone in its cell, never makes a row vanish: the file is refused.
 10. The report's last two lines account for exactly the colleagues' uncatalogued items and the
     colleagues with no items, and change no finding.
 11. A marked item is never judged or counted among people who don't share what it goes with.
 12. A requested item that can't be judged never passes in silence: it's reported as having too few
     peers, or the whole request as not compared.
+13. With `--site`, every request for that site or with no site is reported, and every other is counted
+    as skipped.
+14. A site that's in neither the requests nor the setups never gets an all clear.
 
 ## Other rules
 - A file's cells may be separated by commas, semicolons, tabs or bars. Its headings decide which.
@@ -62,6 +65,10 @@ None.
 - The copy hint names the closest setup in the whole company that has one of the rare extras, if at
   least 75% of the items on either list are on both. In a tie, it names the first in the file.
 - Requests are reported in the file's order, and findings by kind and then by item.
+- `--site` goes by the site in a hire's request, even if their early setup has another. A site that's
+  only in such a setup can still be named.
+- The "Left out" line covers the whole company, even with `--site`, and comes after the "Skipped" line.
+- If an option is given twice, the last one counts. So a run can't name two sites.
 - A suggestion names one role, team or site, and never a combination such as "role;site".
 - `--suggest` loads its input as the report does, so it too needs `--today` if the local time zone
   can't be found.
