@@ -1,4 +1,4 @@
-// Brings the three inputs together, and reviews every request against the same evidence.
+// Brings the three inputs together, and reviews the requests against the same evidence.
 import time
 import ./catalog { Catalog }
 import ./names { Name, Names }
@@ -11,9 +11,12 @@ pub type Desk {
   pub readonly names: Names,
   pub readonly catalog: Catalog,
   pub readonly colleagues: Colleagues,
+  // All the pending requests, including any that are skipped.
   pub readonly requests: List<Request>,
   pub readonly policy: Policy,
   pub readonly today: time.Date,
+  // The site whose requests are checked, or none to check them all.
+  pub readonly site: Name?,
   // How many setups were left out because their owners have pending requests.
   pub readonly left_out: Int,
 }
@@ -27,6 +30,7 @@ pub fn Desk.new(
   take requests: List<Request>,
   policy: Policy,
   today: time.Date,
+  site: Name?,
 ) -> Desk {
   proved require people.has_each_person_once(setups)
 
@@ -38,22 +42,49 @@ pub fn Desk.new(
   claim result.left_out == (old setups).count(setup => peers.is_pending(setup.person, old requests))
   claim identical(result.requests, old requests)
   claim identical(result.catalog, old items) and identical(result.names, old names)
-  claim result.policy == policy and result.today == today
+  claim result.policy == policy and result.today == today and result.site == site
 
   setup_count = setups.size
   colleagues = Colleagues(setups, requests)
   left_out = setup_count - colleagues.setups.size
-  Desk { names, catalog: items, colleagues, requests, policy, today, left_out }
+  Desk { names, catalog: items, colleagues, requests, policy, today, site, left_out }
 }
 
-// Returns a review for each request, in the same order.
+// A request with no site is every desk's, so that it doesn't fall between them.
+fn Desk.checks(self, request: Request) -> Bool {
+  @site is none or request.setup.profile.site is none or request.setup.profile.site == @site
+}
+
+// The claims go by this, so it's kept apart from `Desk.checks`.
+spec fn is_for_another_site(request: Request, site: Name?) -> Bool {
+  site is some(ours) and request.setup.profile.site is some(theirs) and ours != theirs
+}
+
+pub fn Desk.checked_requests(self) -> List<Request> {
+  claim identical(result, @requests.filter(request => not is_for_another_site(request, @site)))
+  claim if @site is none { identical(result, @requests) }
+
+  @requests.filter(request => @checks(request))
+}
+
+pub fn Desk.skipped_count(self) -> Size {
+  claim result == @requests.count(request => is_for_another_site(request, @site))
+
+  // No request is dropped in silence.
+  claim @checked_requests().size + result == @requests.size
+
+  @requests.count(request => not @checks(request))
+}
+
+// Returns a review for each checked request, in the same order.
 pub fn Desk.reviews(self) -> List<Review> {
-  claim result.size == @requests.size
-  claim every at, request in @requests {
+  claim result.size == @checked_requests().size
+  claim every at, request in @checked_requests() {
     result[at] == review.review_request(request, @colleagues, @catalog, @policy, @today)
   }
 
-  @requests.map(request => review.review_request(request, @colleagues, @catalog, @policy, @today))
+  @checked_requests()
+    .map(request => review.review_request(request, @colleagues, @catalog, @policy, @today))
 }
 
 // Returns what each unmarked item may go with, by the same evidence and thresholds as the reviews.
@@ -90,7 +121,8 @@ pub fn Desk.colleagues_with_no_items(self) -> List<Name> {
 }
 
 // One pending request can't change another's review. A request that's in two lists gets the same
-// review in both, whatever the other requests say. All that matters is whose setups are left out.
+// review in both, whatever the other requests say, and whichever site's desk checks it. All that
+// matters is whose setups are left out.
 pub proof fn requests_are_not_evidence(
   names: Names,
   items: Catalog,
@@ -99,16 +131,20 @@ pub proof fn requests_are_not_evidence(
   other_requests: List<Request>,
   policy: Policy,
   today: time.Date,
+  site: Name?,
+  other_site: Name?,
 ) {
   require people.has_each_person_once(setups)
   require every setup in setups {
     peers.is_pending(setup.person, requests) == peers.is_pending(setup.person, other_requests)
   }
 
-  claim if Desk(names, items, setups, requests, policy, today).reviews() returns reviews
-      and Desk(names, items, setups, other_requests, policy, today).reviews() returns others {
-    every at, request in requests {
-      every other_at, other in other_requests {
+  claim if Desk(names, items, setups, requests, policy, today, site) returns desk
+      and Desk(names, items, setups, other_requests, policy, today, other_site) returns other_desk
+      and desk.reviews() returns reviews
+      and other_desk.reviews() returns others {
+    every at, request in desk.checked_requests() {
+      every other_at, other in other_desk.checked_requests() {
         if identical(request, other) { reviews[at] == others[other_at] }
       }
     }

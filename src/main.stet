@@ -54,7 +54,7 @@ fn local_today() -> time.Date {
 
 fn load(options: Options) -> Desk {
   // The desk is given all that was read, and follows the options.
-  claim before Desk.new(_, given_items, given_setups, given_requests, _, _) {
+  claim before Desk.new(_, given_items, given_setups, given_requests, _, _, _) {
     (last catalog.read_catalog returned listed and identical(listed, given_items))
       and (last people.read_setups returned held and identical(held, given_setups))
       and (last people.read_requests returned asked and identical(asked, given_requests))
@@ -78,7 +78,7 @@ fn load(options: Options) -> Desk {
     rare_percent: options.rare,
   }
 
-  Desk(names, items, setups, requests, policy, options.today else local_today())
+  Desk(names, items, setups, requests, policy, options.today else local_today(), site: none)
 }
 
 // Returns the outcome's exit code, unless the text couldn't be written.

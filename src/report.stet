@@ -35,7 +35,7 @@ table scope_title(scope: Scope) -> Str {
 
 pub fn as_text(desk: Desk, reviews: [Review]) -> Text {
   var text = ""
-  for at, request in desk.requests { text += section(desk, request, reviews[at]) + "\n" }
+  for at, request in desk.checked_requests() { text += section(desk, request, reviews[at]) + "\n" }
 
   text + summary(desk, reviews) + doubtful_setups(desk)
 }
@@ -134,6 +134,11 @@ fn summary(desk: Desk, reviews: [Review]) -> Text {
   var text = "Checked {reviews.size.with_noun("request")} as of {desk.today}: "
     + "{reviews.count(review => not review.is_clear()).with_commas()} to look at, "
     + "with {reviews.sum(review => review.findings.size).with_noun("finding")}.\n"
+  skipped = desk.skipped_count()
+  if skipped > 0 {
+    text += "Skipped {skipped.with_noun("request")} for other sites.\n"
+  }
+
   if desk.left_out > 0 {
     text += "Left out {desk.left_out.with_noun("setup")} of people with pending requests.\n"
   }

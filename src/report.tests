@@ -279,14 +279,23 @@ fn World.expected_section(self, hire: Hire) -> Text {
     + if @is_clear(hire) { "  Nothing unusual.\n" } else { @finding_lines(hire) + @copy_hint(hire) }
 }
 
-fn World.expected_report(self) -> Text {
-  hires = @distinct_hires()
+fn World.expected_report(self, site: Label? = none) -> Text {
+  var hires = @distinct_hires()
+  if site is some(named) {
+    hires.retain(hire => [named, :blank].has(hire.person.labels[2]))
+  }
+
   var text = hires.map(hire => @expected_section(hire) + "\n").join("")
   text += "Checked {hires.size.with_noun("request")} as of {date(0)}: "
     + "{hires.count(hire => not @is_clear(hire))} to look at, "
     + "with {hires.sum(hire => @findings(hire).size).with_noun("finding")}.\n"
 
-  left_out = hires.count(hire => hire.number < @staff.size)
+  skipped = @distinct_hires().size - hires.size
+  if skipped > 0 {
+    text += "Skipped {skipped.with_noun("request")} for other sites.\n"
+  }
+
+  left_out = @distinct_hires().count(hire => hire.number < @staff.size)
   if left_out > 0 {
     text += "Left out {left_out.with_noun("setup")} of people with pending requests.\n"
   }
@@ -347,9 +356,9 @@ fn csv_text(heading: Str, people: [(Text, Person)]) -> Text {
   "{heading},role,team,site,items\n{first_rows}{later_rows}"
 }
 
-fn World.report(self) -> Text { report_on(@desk()) }
+fn World.report(self, site: Label? = none) -> Text { report_on(@desk(site)) }
 
-fn World.desk(self) -> Desk {
+fn World.desk(self, site: Label? = none) -> Desk {
   var items = "item,delivery_days,prerequisites,goes_with\n"
   for item, listing in @listings {
     mark = @goes_with(item).map(at => label_names[at]).join(";")
@@ -368,16 +377,17 @@ fn World.desk(self) -> Desk {
     rare_percent: @rare_percent(),
   }
 
-  desk_for(items, setups, requests, policy)
+  desk_for(items, setups, requests, policy, site)
 }
 
-fn desk_for(items: Str, setups: Str, requests: Str, policy: Policy) -> Desk {
+fn desk_for(items: Str, setups: Str, requests: Str, policy: Policy, site: Label? = none) -> Desk {
   var names = Names()
   loaded_items = catalog.read_catalog(items, edit names)
   loaded_setups = people.read_setups(setups, edit names)
   loaded_requests = people.read_requests(requests, edit names)
   today = time.Date.of(2027, 1, 28) else panic("that's a date")
-  Desk(names, loaded_items, loaded_setups, loaded_requests, policy, today)
+  site_name = if site is some(label) { names.intern(:site, label.name) } else { none }
+  Desk(names, loaded_items, loaded_setups, loaded_requests, policy, today, site_name)
 }
 
 fn report_on(desk: Desk) -> Text { as_text(desk, desk.reviews()) }
@@ -389,6 +399,11 @@ test "the report agrees with a plain model" (world: World) {
 
 test "the report agrees with a plain model when items are marked" (world: World) {
   expect world.report() == world.expected_report()
+}
+
+test "one site's report agrees with a plain model" (world: World) {
+  site = each(Label.a, Label.b)
+  expect world.report(site) == world.expected_report(site)
 }
 
 // Returns a line for each role, team or site that fits the item, with its number of exceptions.
