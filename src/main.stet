@@ -1,4 +1,4 @@
-// hirecheck --requests FILE --setups FILE --catalog FILE [--suggest]
+// hirecheck --requests FILE --setups FILE --catalog FILE [--site NAME | --suggest]
 import cli
 import io
 import system
@@ -6,12 +6,14 @@ import time
 import zone
 import ./catalog
 import ./desk { Desk }
-import ./names { Names }
+import ./names { Name, Names, matching_key }
 import ./peers { MinPeers }
-import ./people
+import ./people { Request, Setup }
 import ./report
 import ./review { Percent, Policy, default_policy }
 import ./sheet { Mistake }
+
+type SiteName = Text where not matching_key(it).is_empty(), "can't be blank"
 
 // Compares each new hire's requests with what similar colleagues have. Exits with 0 if all is
 // clear, 1 if a request needs a look, and 2 if the input can't be used.
@@ -19,14 +21,20 @@ data Options {
   requests: cli.File,  // CSV of person, role, team, site, first_day, items
   setups: cli.File,  // CSV of person, role, team, site, items
   catalog: cli.File,  // CSV of item, delivery_days, prerequisites, and optionally goes_with
+  site: SiteName?,  // check only this site's requests, and those with no site
   today: time.Date?,  // the day that orders are placed, if not today
   min_peers: MinPeers = default_policy.min_peers,  // widen a peer group smaller than this
   common: Percent = default_policy.common_percent,  // expected at or above this share of peers
   rare: Percent = default_policy.rare_percent,  // rare at or below this share of peers
   suggest: Bool,  // in place of the report, suggest what to put in goes_with
-} where rare < common, "--rare has to be below --common"
+}
+  where rare < common, "--rare has to be below --common",
+    site is none or not suggest,
+    "--site can't be used with --suggest, since all sites share the catalog"
 
-Options is cli.Cli { common as "--common PERCENT", rare as "--rare PERCENT" }
+Options is cli.Cli {
+  site as "--site NAME", common as "--common PERCENT", rare as "--rare PERCENT"
+}
 
 table Exit     | code: u8 {
   clear        | 0
@@ -52,6 +60,25 @@ fn local_today() -> time.Date {
   here.to_local(Clock.now()).date
 }
 
+spec fn has_site(setups: [Setup], requests: [Request], site: Name) -> Bool {
+  (any setup in setups { setup.profile.site == site })
+    or any request in requests { request.setup.profile.site == site }
+}
+
+// Refuses a site that no row has, since a typo would otherwise skip its way to an all clear.
+fn find_site(typed: Str, names: Names, setups: [Setup], requests: [Request]) -> Name {
+  claim succeeds == (names.find(:site, typed) is some(site) and has_site(setups, requests, site))
+  claim if succeeds { names.find(:site, typed) == result }
+
+  if names.find(:site, typed) is some(site)
+      and (setups.any(setup => setup.profile.site == site)
+        or requests.any(request => request.setup.profile.site == site)) {
+    return site
+  }
+
+  fail BadInput { message: "--site {typed}: no row of the requests or the setups has that site" }
+}
+
 fn load(options: Options) -> Desk {
   // The desk is given all that was read, and follows the options.
   claim before Desk.new(_, given_items, given_setups, given_requests, _, _, _) {
@@ -67,18 +94,31 @@ fn load(options: Options) -> Desk {
       and (options.today is none or options.today == result.today)
   }
 
+  // With --site, the desk has the site that was named, and one of the two files has it too.
+  claim if succeeds {
+    match options.site {
+      some(typed) => result.site is not none and result.site == result.names.find(:site, typed)
+      none => result.site is none
+    }
+  }
+
+  claim before Desk.new(_, _, given_setups, given_requests, _, _, given_site) {
+    if given_site is some(named) { has_site(given_setups, given_requests, named) }
+  }
+
   // The catalog is read first, so that the report spells items as it does.
   var names = Names()
   items = read_file(options.catalog, text => catalog.read_catalog(text, edit names))
   setups = read_file(options.setups, text => people.read_setups(text, edit names))
   requests = read_file(options.requests, text => people.read_requests(text, edit names))
+  site = options.site.map(typed => find_site(typed, names, setups, requests))
   policy = Policy {
     min_peers: options.min_peers,
     common_percent: options.common,
     rare_percent: options.rare,
   }
 
-  Desk(names, items, setups, requests, policy, options.today else local_today(), site: none)
+  Desk(names, items, setups, requests, policy, options.today else local_today(), site)
 }
 
 // Returns the outcome's exit code, unless the text couldn't be written.

@@ -42,6 +42,10 @@ pub fn Names.intern(edit self, kind: NameKind, typed: Str) -> Name? {
   name
 }
 
+pub fn Names.find(self, kind: NameKind, typed: Str) -> Name? {
+  @numbers.get((kind, matching_key(typed)))
+}
+
 // Returns the name as it was first typed.
 pub fn Names.spelling(self, name: Name) -> Str { @spellings[Int(name)] }
 
