@@ -24,6 +24,7 @@ The [report](example/report.txt) begins:
 
 | Option | Default | Meaning |
 |-|-|-|
+| `--site NAME` | every site | check only [that site's requests](#checking-one-site), and those with no site |
 | `--today DATE` | the local date | the day that orders are placed |
 | `--min-peers N` | 5 | a smaller peer group is widened |
 | `--common PERCENT` | 80 | an item is a probable omission if at least this share of peers have it |
@@ -32,6 +33,22 @@ The [report](example/report.txt) begins:
 
 It exits with 0 if all is clear, 1 if a request has findings or couldn't be compared, 2 if the input
 can't be used, and 3 if the report couldn't be written. It changes no files.
+
+### Checking one site
+`--site NAME` checks that site's requests, and skips those for other sites. A request with a blank
+site is checked whichever site is named. With `--site Lisbon`, the example's report leaves out Priya,
+and ends:
+
+    Checked 2 requests as of 2027-01-08: 1 to look at, with 5 findings.
+    Skipped 1 request for other sites.
+
+The "Checked" line and the choice between exit codes 0 and 1 cover only the checked requests. The
+evidence is the same as without the option: colleagues at other sites can be peers, and skipped hires
+can't. The lines about the setups still cover the whole company, and a bad row still refuses its file,
+whatever its site.
+
+NAME is matched like any name in the files. There's no report, and the exit code is 2, if it's blank,
+if no row of the requests or the setups has that site, or if `--suggest` is given too.
 
 ## The input
 Three UTF-8 CSV files with headings. Columns may come in any order, and others are ignored.
@@ -139,7 +156,7 @@ Proved, for any setups, requests and catalog once they've been read:
 - A marked item's group is the one described above, and has nobody who doesn't share what the item
   goes with. No omission or rare extra rests on fewer peers than the minimum.
 - Anyone with a pending request is left out of the evidence, and nobody else is. So a request's review
-  doesn't depend on what the other requests say, only on whose setups they leave out.
+  doesn't depend on `--site`, or on what the other requests say, only on whose setups they leave out.
 - Each finding's two counts are exact for its item's group, and no person is counted twice.
 - Exactly the items that meet the thresholds in a large enough group are called rare extras or
   omissions, except that a missing prerequisite isn't also called an omission. With the default
@@ -154,9 +171,13 @@ Proved, for any setups, requests and catalog once they've been read:
 - No finding is listed twice.
 - The lists for the report's last two lines have exactly the colleagues' items that aren't in the
   catalog, each with its exact number of holders, and exactly the colleagues with no items, once each.
-- Each request gets its own review, in order, under the options' thresholds and any `--today`. Those
-  reviews are what the report is given. An exit code of 0 means that every request was compared and
-  has no findings, and 1 means that one wasn't compared, or has some. With `--suggest`, it's never 1.
+- With `--site`, exactly the requests for that site or with no site are checked, and every other is
+  counted as skipped. Without it, all are checked. A site that's in neither file gets no report, and
+  never an exit code of 0 or 1.
+- Each checked request gets its own review, in order, under the options' thresholds and any `--today`.
+  Those reviews are what the report is given. An exit code of 0 means that every checked request was
+  compared and has no findings, and 1 means that one wasn't compared, or has some. With `--suggest`,
+  it's never 1.
 - Exactly the unmarked catalog items that have a fit get a suggestion. Its four counts are exact and
   leave out pending hires, and no other fit has fewer exceptions.
 
@@ -168,16 +189,16 @@ Only tested:
 - Reading the files and options, and finding the local date. That includes that each file is used for
   what its option says, that every row reaches its person or the catalog, that a `goes_with` cell
   becomes the right mark, and that ditto marks are refused.
-- Which spellings are the same name. Someone whose name is spelled in two ways is two people to the
-  proofs, so a new hire's own setup can then count as evidence.
+- Which spellings are the same name, in the files or after `--site`. Someone whose name is spelled in
+  two ways is two people to the proofs, so a new hire's own setup can then count as evidence.
 - The report's text, with its notes, its "Widened from" counts, the copy hint and the summary. That
-  includes putting the last two lines in order, and cutting them short at 20.
+  includes the "Skipped" line, putting the last two lines in order, and cutting them short at 20.
 - Which of two equally good fits is suggested, and the suggestions' order and wording.
 - The exit codes 2 and 3.
 
 Tests run generated companies from CSV text to the report and the suggestions, and compare every
 character with a plain model's. They're small, with up to three requests and five items, and include
-marked items, people with several rows and first days that have passed.
+marked items, people with several rows, first days that have passed and reports for one site.
 
 The time grows with requests times setups. Comparing each of 500 requests with all of 100,000
 colleagues takes about 15 seconds and 250 MB, and 3,000 requests take a minute or more. Suggestions

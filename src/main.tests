@@ -867,6 +867,15 @@ test "--site is refused if it's blank, or comes with --suggest" with scenarios {
   })
 }
 
+test "the example gives the summary for one site in README.md" with scenarios {
+  with_example(() => {
+    expect run_check("--site Lisbon").stdout.ends_with(
+      "Checked 2 requests as of 2027-01-08: 1 to look at, with 5 findings.\n"
+        + "Skipped 1 request for other sites.\n"
+    )
+  })
+}
+
 test "--help shows --site" with scenarios {
   with_example(() => { expect run_command("--help").stdout.contains("--site NAME") })
 }
