@@ -149,51 +149,59 @@ others with it. Ties go to role, then team, then site, and then by name. Pending
 If nothing fits, it prints `No suggestions.`
 
 ## What's proved, and what's tested
-Proved, for any setups, requests and catalog once they've been read:
+The proofs cover what the checker decides, for any people and catalog items once they've been read.
+Reading the files and printing the report are only tested. The proofs also don't rule out a crash, or
+good input being refused.
+
+Proved about the peers:
 - Each of the eight groups has exactly the colleagues that its name says, and a blank matches nobody.
-- The request's group is the closest one with at least the minimum, and it has no other jobs in it
-  while enough colleagues have the hire's role. That's an unmarked item's group too.
-- A marked item's group is the one described above, and has nobody who doesn't share what the item
-  goes with. No omission or rare extra rests on fewer peers than the minimum.
-- Anyone with a pending request is left out of the evidence, and nobody else is. So a request's review
-  doesn't depend on `--site`, or on what the other requests say, only on whose setups they leave out.
-- Each finding's two counts are exact for its item's group, and no person is counted twice.
-- Exactly the items that meet the thresholds in a large enough group are called rare extras or
-  omissions, except that a missing prerequisite isn't also called an omission. With the default
-  options, a requested item that at most one person in such a group has is always a rare extra.
-- Exactly the items described above are reported as having too few peers. So a requested item that
-  can't be judged is always reported, unless the whole request couldn't be compared.
-- An item in the catalog has its own row's days, prerequisites and mark. Its wait is its own delivery
-  time plus its slowest prerequisite's wait. Exactly the requested catalog items whose wait ends after
-  the first day are called late, and exactly the requested items that it lacks are called not in the
-  catalog.
-- Exactly the prerequisites that a request needs and lacks, however indirect, are called missing.
-- No finding is listed twice.
-- The lists for the report's last two lines have exactly the colleagues' items that aren't in the
-  catalog, each with its exact number of holders, and exactly the colleagues with no items, once each.
+- A request's group is the closest one with at least the minimum, and unmarked items are judged in it.
+  It has no other jobs in it while enough colleagues have the hire's role.
+- A marked item's group is the closest large enough one whose people all share what the item goes
+  with, or else the widest such group.
+- Anyone with a pending request is left out of the evidence, and nobody else is. So a request's
+  findings don't depend on `--site`, or on what the other requests ask for.
+
+Proved about the findings:
+- Each finding's two counts are exact for its item's group. No person is counted twice, and no request
+  gets the same finding twice.
+- An item is a rare extra or an omission exactly when it meets the threshold in a group with at least
+  the minimum, except that a missing prerequisite isn't also an omission. With the default options, a
+  requested item that at most one person in such a group has is always a rare extra.
+- An item has "too few peers" exactly when its group is too small, and either it's requested, or
+  someone in the group has it and it isn't a missing prerequisite. If the whole company is too small,
+  the request is "not compared" instead.
+- An item's days, prerequisites and mark are those that were read from its own row. Its wait is its
+  own delivery time plus its slowest prerequisite's wait.
+- A requested item is late exactly when its wait ends after the first day, and "not in catalog" exactly
+  when the catalog lacks it.
+- The missing prerequisites are exactly those that a request needs and lacks, however indirect.
+
+Proved about a run:
 - With `--site`, exactly the requests for that site or with no site are checked, and every other is
-  counted as skipped. Without it, all are checked. A site that's in neither file gets no report, and
-  never an exit code of 0 or 1.
-- Each checked request gets its own review, in order, under the options' thresholds and any `--today`.
-  Those reviews are what the report is given. An exit code of 0 means that every checked request was
-  compared and has no findings, and 1 means that one wasn't compared, or has some. With `--suggest`,
-  it's never 1.
+  counted as skipped. Without it, all are checked. A site that's in neither the requests nor the setups
+  gets no report, and never an exit code of 0 or 1.
+- Each checked request gets its own findings, under the options' thresholds and any `--today`.
+- After a check, exit code 0 means that every checked request was compared and has no findings, and 1
+  means that at least one wasn't compared, or has some. With `--suggest`, it's never 1.
+- The lists behind "Held by colleagues but not in the catalog" and "Colleagues with no items" have
+  exactly those items and people, once each, and each item's number of holders is exact.
 - Exactly the unmarked catalog items that have a fit get a suggestion. Its four counts are exact and
   leave out pending hires, and no other fit has fewer exceptions.
-
-The proofs start once the rows have been gathered into people and catalog items, and stop before the
-report is put into words. They cover the runs that finish: overflow and indexes are checked at run
-time.
 
 Only tested:
 - Reading the files and options, and finding the local date. That includes that each file is used for
   what its option says, that every row reaches its person or the catalog, that a `goes_with` cell
   becomes the right mark, and that ditto marks are refused.
-- Which spellings are the same name, in the files or after `--site`. Someone whose name is spelled in
-  two ways is two people to the proofs, so a new hire's own setup can then count as evidence.
-- The report's text, with its notes, its "Widened from" counts, the copy hint and the summary. That
-  includes the "Skipped" line, putting the last two lines in order, and cutting them short at 20.
-- Which of two equally good fits is suggested, and the suggestions' order and wording.
+- Which spellings are the same name, in the files or after `--site`. To the proofs, a name that's
+  spelled in two ways is two names. So a hire's own setup can still count as evidence, and a request
+  with a mistyped site is skipped as another site's.
+- That every checked request and finding is printed, in order, under the right name and with the right
+  counts. The same goes for the suggestions.
+- The rest of the report: arrival dates, days late and other notes, the "Widened from" counts, the copy
+  hint, the "Checked", "Skipped" and "Left out" lines, and sorting the last two lines and cutting them
+  short at 20.
+- Which of two equally good fits is suggested.
 - The exit codes 2 and 3.
 
 Tests run generated companies from CSV text to the report and the suggestions, and compare every
