@@ -879,3 +879,24 @@ test "the example gives the summary for one site in README.md" with scenarios {
 test "--help shows --site" with scenarios {
   with_example(() => { expect run_command("--help").stdout.contains("--site NAME") })
 }
+
+const unheaded_message = "has text but no heading, so move the text or name the column"
+
+test "items that spilled under a blank heading refuse the file" with scenarios {
+  with_two_desks(() => {
+    requests = """
+      person,role,team,site,first_day,items,,
+      Ann,Engineer,Core,Oslo,2027-01-18,Laptop;VPN,,
+      Bo,Engineer,Core,Oslo,2027-01-18,Laptop;VPN,CAD,
+
+      """
+    write_file("requests", requests)
+    expect run_check() == refusal("requests: line 3: column 7 {unheaded_message}")
+
+    write_file("setups", "person,role,team,site,items,\nDana,Engineer,Core,Oslo,Laptop,VPN\n")
+    expect run_check() == refusal("setups: line 2: column 6 {unheaded_message}")
+
+    write_file("catalog", "item,delivery_days,prerequisites,,goes_with\nCAD,2,Laptop,VPN,\n")
+    expect run_check() == refusal("catalog: line 2: column 4 {unheaded_message}")
+  })
+}
