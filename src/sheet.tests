@@ -117,6 +117,59 @@ test "only a needed column can't be repeated" (export: Export, added: List<Headi
   }
 }
 
+table Title   | typed: Str | is_blank: Bool {
+  empty       | ""         | true
+  spaces      | " \u{a0}"  | true
+  unseen      | "\u{200b}" | true
+  note        | "note"     | false
+  hyphen      | "-"        | false
+  underscores | "_ _"      | false
+}
+
+table Filling | typed: Str | is_text: Bool {
+  empty       | ""         | false
+  spaces      | " \u{a0}"  | false
+  unseen      | "\u{200b}" | false
+  word        | " CAD"     | true
+  number      | "0"        | true
+  saved_ditto | "\"\"\"\"" | true
+}
+
+// A column that isn't read. It goes before the needed column at its position, or at the end.
+data Extra { position: Position, title: Title, cells: [Filling; 2] }
+type Extras = List<Extra> where it.size <= 4
+
+test "text is only ignored under a heading, or before the first one" (extras: Extras) {
+  separator = each(",", ";", "\t", "|")
+  var lines: List<List<Text>> = [[], [], []], has_begun = false
+  var unheaded = List<(Int, Int)>()  // The line and the column of each text that would be lost.
+  for position in 0..=columns.size {
+    for extra in extras.filter(extra => extra.position == position) {
+      lines[0].push(extra.title.typed)
+      if not extra.title.is_blank { has_begun = true }
+      for row, cell in extra.cells {
+        lines[row + 1].push(cell.typed)
+        if has_begun and extra.title.is_blank and cell.is_text {
+          unheaded.push((row + 2, lines[0].size))
+        }
+      }
+    }
+
+    if columns.get(position) is some(column) {
+      for at, cell in [column, "ann", "bo"] { lines[at].push(cell) }
+      has_begun = true
+    }
+  }
+
+  text = lines.map(cells => cells.join(separator)).join("\n")
+  if unheaded.min() is some((line, column)) {
+    expect mistake_in(text)
+      == "line {line}: column {column} has text but no heading, so move the text or name the column"
+  } else {
+    expect rows_in(text) == ["ann ann ann", "bo bo bo"]
+  }
+}
+
 const ditto_message =
   "a cell looks like rows joined by ditto marks, so write out what they stand for"
 
