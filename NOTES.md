@@ -27,6 +27,7 @@ None.
 13. With `--site`, every request for that site or with no site is reported, and every other is counted
     as skipped.
 14. A site that's in neither the requests nor the setups never gets an all clear.
+15. Text under a blank heading that follows a filled one never leads to a report.
 
 ## Other rules
 - A file's cells may be separated by commas, semicolons, tabs or bars. Its headings decide which.
@@ -34,6 +35,7 @@ None.
 - The rule for ditto marks covers every cell, even in the headings or an unused column. Marks that
   break another of CSV's rules instead, as a single one does, are refused with that rule's message.
 - Lines with only spaces or empty cells are skipped, even above the headings.
+- A heading of only spaces or invisible marks is blank, and a cell like that under it isn't text.
 - A file with a second row of headings, as when two exports are joined, is refused.
 - A file with two columns of the same name is refused if that column is a needed one, or is the
   catalog's `goes_with`.

@@ -64,6 +64,11 @@ invisible marks don't matter, and the apostrophes ' ‘ ’ and ʼ are one mark.
 punctuation do matter. A person may have several rows, such as one for each item, so **`person` has to
 tell people apart**: use an e-mail address or a staff number if two share a name.
 
+**Text under a blank heading refuses a file,** since it may be items that a spreadsheet split off at a
+semicolon. Empty cells are fine there, and columns before the first filled heading are ignored, since
+exports put row numbers in them. Items that spill under a named column, such as `note`, are ignored
+with no warning.
+
 **Ditto marks (") refuse a file,** since CSV takes a pair of them for the quotes around one long cell,
 and a row would be lost. The rule is that a cell is refused if its text holds both a line break and
 the file's separator, and also both begins and ends with one or the other. Other cells of several

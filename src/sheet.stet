@@ -40,6 +40,12 @@ pub fn each_row(
         fail row.mistake("these are headings again, and a file can only have one set")
       }
 
+      if find_unheaded_text(reader.row, headings) is some(at) {
+        fail row.mistake(
+          "column {at + 1} has text but no heading, so move the text or name the column"
+        )
+      }
+
       handle(row)
     }
   } catch csv.ParseError(e) {
@@ -75,6 +81,17 @@ fn looks_like_joined_rows(cell: [u8], separator: csv.Separator) -> Bool {
   [cell[0], cell[cell.size - 1]].all(end => end == separator or line_breaks.has(end))
     and cell.has(separator)
     and cell.find_in(line_breaks) is not none
+}
+
+// Such text may have spilled from the cell before it. Columns before the first heading don't count,
+// since exports put row numbers there.
+fn find_unheaded_text(cells: [Text], headings: [Text]) -> Int? {
+  first = try headings.find_where(heading => not heading.is_empty())
+  for at in first..headings.size {
+    if headings[at].is_empty() and not matching_key(cells[at]).is_empty() { return at }
+  }
+
+  none
 }
 
 fn read_headings(edit reader: csv.Reader, separator: csv.Separator, columns: [Str]) -> List<Text> {

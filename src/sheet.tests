@@ -99,10 +99,10 @@ type Heading = blank | note | cost | role
 test "only a needed column can't be repeated" (export: Export, added: List<Heading>) {
   var text = ""
   for at, line in export.lines(",") {
-    cells = added.map(heading => if at > 0 {
-      "x"
-    } else if heading is :blank {
+    cells = added.map(heading => if heading is :blank {
       " "
+    } else if at > 0 {
+      "x"
     } else {
       heading.name
     })
