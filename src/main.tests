@@ -900,3 +900,34 @@ test "items that spilled under a blank heading refuse the file" with scenarios {
     expect run_check() == refusal("catalog: line 2: column 4 {unheaded_message}")
   })
 }
+
+test "every desk checks a mistyped site, even if the hire's early setup has it" with scenarios {
+  with_two_desks(() => {
+    early = "Bo,Engineer,Core,Lisboa,Laptop\n"
+    write_file("setups", setup_heading + five_engineers + five_sellers + early)
+    requests =
+      "Bo,Engineer,Core,Lisboa,2027-01-10,Laptop\nCy,Engineer,Core,Oslo,2027-01-10,Laptop\n"
+    write_file("requests", request_heading + clear_in_lisbon + requests)
+    mistyped = """
+      Bo (Engineer, Core, Lisboa), first day 2027-01-10, in 2 days
+        Compared with 5 peers: same role and team.
+        Widened from: same role, team and site (0).
+        - probable omission  VPN     5 of 5 peers  if added, arrives 2027-01-12, 2 days late (waits 3 days for Laptop)
+        - late               Laptop  5 of 5 peers  arrives 2027-01-11, 1 day late
+
+      """
+    expected = """
+      Ann (Seller, Sales, Lisbon), first day 2027-02-01, in 24 days
+        Compared with 5 peers: same role, team and site.
+        Nothing unusual.
+
+      {mistyped}
+      Checked 2 requests as of 2027-01-08: 1 to look at, with 2 findings.
+      Skipped 1 request for other sites.
+      Left out 1 setup of people with pending requests.
+
+      """
+    expect run_check("--site Lisbon") == CommandResult { exit_code: 1, stdout: expected }
+    expect run_check(each("--site Oslo", "--site Lisboa", "")).stdout.contains(mistyped)
+  })
+}
