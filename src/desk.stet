@@ -56,19 +56,22 @@ fn Desk.checks(self, request: Request) -> Bool {
 }
 
 // The claims go by this, so it's kept apart from `Desk.checks`.
-spec fn is_for_another_site(request: Request, site: Name?) -> Bool {
-  site is some(ours) and request.setup.profile.site is some(theirs) and ours != theirs
+spec fn Desk.is_for_another_site(self, request: Request) -> Bool {
+  @site is some(ours)
+    and request.setup.profile.site is some(theirs)
+    and ours != theirs
+    and any colleague in @colleagues.setups { colleague.profile.site == theirs }
 }
 
 pub fn Desk.checked_requests(self) -> List<Request> {
-  claim identical(result, @requests.filter(request => not is_for_another_site(request, @site)))
+  claim identical(result, @requests.filter(request => not @is_for_another_site(request)))
   claim if @site is none { identical(result, @requests) }
 
   @requests.filter(request => @checks(request))
 }
 
 pub fn Desk.skipped_count(self) -> Size {
-  claim result == @requests.count(request => is_for_another_site(request, @site))
+  claim result == @requests.count(request => @is_for_another_site(request))
 
   // No request is dropped in silence.
   claim @checked_requests().size + result == @requests.size
@@ -118,6 +121,20 @@ pub fn Desk.colleagues_with_no_items(self) -> List<Name> {
   }
 
   @colleagues.setups.filter(setup => setup.items.is_empty()).map(setup => setup.person)
+}
+
+// No request falls between the desks. One that this desk skips is checked by the desk of a site
+// where someone without a pending request works.
+pub proof fn a_skipped_request_has_a_desk(desk: Desk, request: Request) {
+  require desk.requests.has(request)
+
+  claim if not desk.checked_requests().has(request) {
+    any colleague in desk.colleagues.setups {
+      colleague.profile.site is not none
+        and not peers.is_pending(colleague.person, desk.requests)
+        and Desk { ..desk, site: colleague.profile.site }.checked_requests().has(request)
+    }
+  }
 }
 
 // One pending request can't change another's review. A request that's in two lists gets the same

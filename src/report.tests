@@ -282,7 +282,10 @@ fn World.expected_section(self, hire: Hire) -> Text {
 fn World.expected_report(self, site: Label? = none) -> Text {
   var hires = @distinct_hires()
   if site is some(named) {
-    hires.retain(hire => [named, :blank].has(hire.person.labels[2]))
+    hires.retain(hire => {
+      theirs = hire.person.labels[2]
+      [named, :blank].has(theirs) or @settled().all(((_, person)) => person.labels[2] != theirs)
+    })
   }
 
   var text = hires.map(hire => @expected_section(hire) + "\n").join("")
