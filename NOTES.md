@@ -24,8 +24,8 @@ None.
 11. A marked item is never judged or counted among people who don't share what it goes with.
 12. A requested item that can't be judged never passes in silence: it's reported as having too few
     peers, or the whole request as not compared.
-13. With `--site`, every request for that site or with no site is reported, and every other is counted
-    as skipped.
+13. With `--site`, a request counts as skipped exactly when its site is another that some colleague
+    has. Every other is reported. A pending hire's setup isn't a colleague's.
 14. A site that's in neither the requests nor the setups never gets an all clear.
 15. Text under a blank heading that follows a filled one never leads to a report.
 

@@ -24,7 +24,7 @@ The [report](example/report.txt) begins:
 
 | Option | Default | Meaning |
 |-|-|-|
-| `--site NAME` | every site | check only [that site's requests](#checking-one-site), and those with no site |
+| `--site NAME` | every site | skip the requests for [other sites](#checking-one-site) that have colleagues |
 | `--today DATE` | the local date | the day that orders are placed |
 | `--min-peers N` | 5 | a smaller peer group is widened |
 | `--common PERCENT` | 80 | an item is a probable omission if at least this share of peers have it |
@@ -35,8 +35,9 @@ It exits with 0 if all is clear, 1 if a request has findings or couldn't be comp
 can't be used, and 3 if the report couldn't be written. It changes no files.
 
 ### Checking one site
-`--site NAME` checks that site's requests, and skips those for other sites. A request with a blank
-site is checked whichever site is named. With `--site Lisbon`, the example's report leaves out Priya,
+`--site NAME` checks that site's requests, and skips those for other sites. A request whose site is
+blank, or is one that no colleague has, is checked whichever site is named. The setup of someone with
+a pending request doesn't count for that. With `--site Lisbon`, the example's report leaves out Priya,
 and ends:
 
     Checked 2 requests as of 2027-01-08: 1 to look at, with 5 findings.
@@ -49,6 +50,9 @@ whatever its site.
 
 NAME is matched like any name in the files. There's no report, and the exit code is 2, if it's blank,
 if no row of the requests or the setups has that site, or if `--suggest` is given too.
+
+The input can't tell a typo from a new site. So a mistyped site that a colleague shares passes as a
+real one, and a new site's first hires show at every desk.
 
 ## The input
 Three UTF-8 CSV files with headings. Columns may come in any order, and others are ignored.
@@ -183,9 +187,11 @@ Proved about the findings:
 - The missing prerequisites are exactly those that a request needs and lacks, however indirect.
 
 Proved about a run:
-- With `--site`, exactly the requests for that site or with no site are checked, and every other is
-  counted as skipped. Without it, all are checked. A site that's in neither the requests nor the setups
-  gets no report, and never an exit code of 0 or 1.
+- With `--site`, a request is counted as skipped exactly when its site is another that some colleague
+  has, and every other is checked. So a skipped request is checked by the desk of a site where a
+  colleague works. Without the option, all are checked.
+- If `--site` names a site that's in neither the requests nor the setups, there's no report, and never
+  an exit code of 0 or 1.
 - Each checked request gets its own findings, under the options' thresholds and any `--today`.
 - After a check, exit code 0 means that every checked request was compared and has no findings, and 1
   means that at least one wasn't compared, or has some. With `--suggest`, it's never 1.
@@ -199,8 +205,8 @@ Only tested:
   what its option says, that every row reaches its person or the catalog, that a `goes_with` cell
   becomes the right mark, and that ditto marks are refused.
 - Which spellings are the same name, in the files or after `--site`. To the proofs, a name that's
-  spelled in two ways is two names. So a hire's own setup can still count as evidence, and a request
-  with a mistyped site is skipped as another site's.
+  spelled in two ways is two names. So a hire's own setup can still count as evidence, and can then
+  make a mistyped site pass as a real one.
 - That every checked request and finding is printed, in order, under the right name and with the right
   counts. The same goes for the suggestions.
 - The rest of the report: arrival dates, days late and other notes, the "Widened from" counts, the copy

@@ -50,9 +50,11 @@ pub fn Desk.new(
   Desk { names, catalog: items, colleagues, requests, policy, today, site, left_out }
 }
 
-// A request with no site is every desk's, so that it doesn't fall between them.
-fn Desk.checks(self, request: Request) -> Bool {
-  @site is none or request.setup.profile.site is none or request.setup.profile.site == @site
+// A request is every desk's if its site is blank or no colleague's, so that it doesn't fall between
+// them.
+fn Desk.checks(self, request: Request, known_sites: Set<Name>) -> Bool {
+  theirs = request.setup.profile.site else return true
+  @site is none or @site == theirs or not known_sites.has(theirs)
 }
 
 // The claims go by this, so it's kept apart from `Desk.checks`.
@@ -67,7 +69,8 @@ pub fn Desk.checked_requests(self) -> List<Request> {
   claim identical(result, @requests.filter(request => not @is_for_another_site(request)))
   claim if @site is none { identical(result, @requests) }
 
-  @requests.filter(request => @checks(request))
+  known_sites = @colleagues.sites()
+  @requests.filter(request => @checks(request, known_sites))
 }
 
 pub fn Desk.skipped_count(self) -> Size {
@@ -76,7 +79,8 @@ pub fn Desk.skipped_count(self) -> Size {
   // No request is dropped in silence.
   claim @checked_requests().size + result == @requests.size
 
-  @requests.count(request => not @checks(request))
+  known_sites = @colleagues.sites()
+  @requests.count(request => not @checks(request, known_sites))
 }
 
 // Returns a review for each checked request, in the same order.

@@ -21,7 +21,7 @@ data Options {
   requests: cli.File,  // CSV of person, role, team, site, first_day, items
   setups: cli.File,  // CSV of person, role, team, site, items
   catalog: cli.File,  // CSV of item, delivery_days, prerequisites, and optionally goes_with
-  site: SiteName?,  // check only this site's requests, and those with no site
+  site: SiteName?,  // skip the requests for other sites that have colleagues
   today: time.Date?,  // the day that orders are placed, if not today
   min_peers: MinPeers = default_policy.min_peers,  // widen a peer group smaller than this
   common: Percent = default_policy.common_percent,  // expected at or above this share of peers

@@ -739,8 +739,13 @@ test "--site is matched as a name, and a person's rows are skipped as one reques
         - probable omission  VPN     5 of 5 peers  if added, arrives 2027-01-12, 2 days late (waits 3 days for Laptop)
         - late               Laptop  5 of 5 peers  arrives 2027-01-11, 1 day late
 
-      Checked 1 request as of 2027-01-08: 1 to look at, with 2 findings.
-      Skipped 2 requests for other sites.
+      Cy (Seller, Sales, Austin), first day 2027-02-01, in 24 days
+        Compared with 5 peers: same role and team.
+        Widened from: same role, team and site (0).
+        Nothing unusual.
+
+      Checked 2 requests as of 2027-01-08: 1 to look at, with 2 findings.
+      Skipped 1 request for other sites.
 
       """
     typed = each(" OSLO ", "\u{200e}oslo\u{a0}")
@@ -827,7 +832,8 @@ test "a skipped hire's early setup isn't evidence, even if it has this site" wit
 
 test "a site that's only in a hire's early setup can be named" with scenarios {
   with_two_desks(() => {
-    write_file("setups", setup_heading + five_engineers + "Bo,Engineer,Core,Rome,Laptop\n")
+    early = "Bo,Engineer,Core,Rome,Laptop\n"
+    write_file("setups", setup_heading + five_engineers + five_sellers + early)
     expected = """
       Checked 0 requests as of 2027-01-08: 0 to look at, with 0 findings.
       Skipped 2 requests for other sites.

@@ -95,6 +95,14 @@ pub fn Colleagues.new(take setups: List<Setup>, requests: [Request]) -> Colleagu
   Colleagues { setups }
 }
 
+pub fn Colleagues.sites(self) -> Set<Name> {
+  claim every site: Name {
+    result.has(site) == any setup in @setups { setup.profile.site == site }
+  }
+
+  Set.of(@setups.filter_map(setup => setup.profile.site))
+}
+
 pub spec fn group_size(setups: [Setup], scope: Scope, hire: Profile) -> Int {
   setups.count(setup => belongs(scope, hire, setup.profile))
 }
