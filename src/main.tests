@@ -937,3 +937,47 @@ test "every desk checks a mistyped site, even if the hire's early setup has it" 
     expect run_check(each("--site Oslo", "--site Lisboa", "")).stdout.contains(mistyped)
   })
 }
+
+const lone_ditto_message = "is only a ditto mark, so write out what it stands for"
+const saved_ditto = `""""`
+
+test "a ditto mark that a spreadsheet saved isn't taken for a name" with scenarios {
+  with_two_desks(() => {
+    requests =
+      "Ann,Engineer,Core,Oslo,2027-02-01,Laptop;VPN\nBo, ” ,\u{3003},’’,2027-02-01,Laptop\n"
+    write_file("requests", request_heading + requests)
+    expect run_check() == refusal("requests: line 3: the cell under role {lone_ditto_message}")
+
+    var setups: Text = setup_heading
+    for person in ["Dana", "Erik", "Farah", "Gil", "Hana"] {
+      setups += "{person},Engineer,Core,Oslo,Laptop\n{saved_ditto},Engineer,Core,Oslo,VPN\n"
+    }
+
+    write_file("setups", setups)
+    write_file("requests", request_heading + "Ann,Engineer,Core,Oslo,2027-02-01,Laptop\n")
+    expect run_check() == refusal("setups: line 3: the cell under person {lone_ditto_message}")
+  })
+}
+
+test "row numbers, an inch mark and a saved ditto mark in a note are all fine" with scenarios {
+  with_engineers(() => {
+    write_file("catalog", small_catalog + "\"27\"\" monitor\",2,\n")
+    requests = ",person,role,team,site,first_day,items,note, ,\n"
+      + "0,Ann,Engineer,Core,Oslo,2027-01-18,\"Laptop;VPN;27\"\" monitor\",rush,,\n"
+      + "1,Bo,Engineer,Core,Oslo,2027-01-18,Laptop,{saved_ditto}, ,\n"
+    write_file("requests", requests)
+    expected = """
+      Ann (Engineer, Core, Oslo), first day 2027-01-18, in 10 days
+        Compared with 5 peers: same role, team and site.
+        - rare extra  27" monitor  0 of 5 peers
+
+      Bo (Engineer, Core, Oslo), first day 2027-01-18, in 10 days
+        Compared with 5 peers: same role, team and site.
+        - probable omission  VPN  5 of 5 peers  if added, arrives 2027-01-09
+
+      Checked 2 requests as of 2027-01-08: 2 to look at, with 2 findings.
+
+      """
+    expect run_check() == CommandResult { exit_code: 1, stdout: expected }
+  })
+}
