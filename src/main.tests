@@ -981,3 +981,29 @@ test "row numbers, an inch mark and a saved ditto mark in a note are all fine" w
     expect run_check() == CommandResult { exit_code: 1, stdout: expected }
   })
 }
+
+// Each file has a row that's fine, and every column that's read.
+table Sample | headings: Str                                | cells: Str {
+  requests   | "person,role,team,site,first_day,items"      | "Ann,Engineer,Core,Oslo,2027-02-01,Laptop"
+  setups     | "person,role,team,site,items"                | "Dana,Engineer,Core,Oslo,Laptop"
+  catalog    | "item,delivery_days,prerequisites,goes_with" | "Laptop,3,,site"
+}
+
+test "a lone ditto mark is refused in every column that's read, and in no other" with scenarios {
+  with_engineers(() => {
+    sample = each(Sample.all)
+    options = each("", "--site Oslo", "--suggest")
+    headings = sample.headings.split_text(",")
+    lines = ",{sample.headings},note\n{saved_ditto},{sample.cells},{saved_ditto}\n"
+    write_file(sample.name, lines)
+    expect run_check().stderr == ""
+
+    for at, heading in headings {
+      var cells = sample.cells.split_text(",")
+      cells[at] = saved_ditto
+      write_file(sample.name, lines + ",{cells.join(",")},\n")
+      expect run_check(options)
+        == refusal("{sample.name}: line 3: the cell under {heading} {lone_ditto_message}")
+    }
+  })
+}

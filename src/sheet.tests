@@ -237,3 +237,39 @@ test "a quoted cell is read as it's written, unless it has the shape of joined r
     expect rows_in(text) == ["ann ann {cell.replace("\"\"", "\"").trim()}"]
   }
 }
+
+// `seen` is what's left when the apostrophes are one mark, and invisible marks don't matter.
+table Stroke     | typed: Str | seen: Str {
+  straight       | "\"\""     | "\""
+  opening        | "“"        | "“"
+  closing        | "”"        | "”"
+  ditto          | "\u{3003}" | "\u{3003}"
+  apostrophe     | "'"        | "'"
+  opening_single | "‘"        | "'"
+  closing_single | "’"        | "'"
+  modifier       | "ʼ"        | "'"
+  space          | " "        | " "
+  no_break       | "\u{a0}"   | " "
+  line_break     | "\n"       | " "
+  zero_width     | "\u{200b}" | ""
+  digit          | "7"        | "7"
+}
+
+test "a cell is refused just when all that it holds is a ditto mark" {
+  for first in Stroke.all {
+    for second in Stroke.all {
+      for third in Stroke.all {
+        strokes = [first, second, third]
+        cell = strokes.map(stroke => stroke.typed).join("")
+        seen = strokes.map(stroke => stroke.seen).join("")
+        expected = if seen.trim() is "\"" | "“" | "”" | "\u{3003}" | "''" {
+          "line 2: the cell under role is only a ditto mark, so write out what it stands for"
+        } else {
+          "no mistake"
+        }
+
+        expect mistake_in("person,role,items\nann,\"{cell}\",vpn\n") == expected
+      }
+    }
+  }
+}
