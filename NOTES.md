@@ -28,12 +28,14 @@ None.
     has. Every other is reported. A pending hire's setup isn't a colleague's.
 14. A site that's in neither the requests nor the setups never gets an all clear.
 15. Text under a blank heading that follows a filled one never leads to a report.
+16. Nor does a cell that holds only a ditto mark, in a column that's read.
 
 ## Other rules
 - A file's cells may be separated by commas, semicolons, tabs or bars. Its headings decide which.
 - Quotes follow CSV's rules, so an unquoted inch mark, as in 27" monitor, refuses the file.
-- The rule for ditto marks covers every cell, even in the headings or an unused column. Marks that
+- The rule for bare ditto marks covers every cell, even in the headings or an unused column. Marks that
   break another of CSV's rules instead, as a single one does, are refused with that rule's message.
+- A ditto mark in a list of items, as in `Laptop;”`, isn't alone in its cell, so it's an item's name.
 - Lines with only spaces or empty cells are skipped, even above the headings.
 - A heading of only spaces or invisible marks is blank, and a cell like that under it isn't text.
 - A file with a second row of headings, as when two exports are joined, is refused.

@@ -73,10 +73,15 @@ semicolon. Empty cells are fine there, and columns before the first filled headi
 exports put row numbers in them. Items that spill under a named column, such as `note`, are ignored
 with no warning.
 
-**Ditto marks (") refuse a file,** since CSV takes a pair of them for the quotes around one long cell,
-and a row would be lost. The rule is that a cell is refused if its text holds both a line break and
-the file's separator, and also both begins and ends with one or the other. Other cells of several
-lines are read. The input can't always settle what was meant, so the rule has a limit each way:
+**A cell that holds only a ditto mark refuses a file,** if it's in one of the columns above. The marks
+are `"` (which a spreadsheet saves as `""""`), `“`, `”`, `〃` and two apostrophes, matched as names are.
+A name that merely contains one, such as `27" monitor`, is fine.
+
+**Bare ditto marks (") refuse a file in any column,** since CSV takes a pair of them for the quotes
+around one long cell, and a row would be lost. The rule is that a cell is refused if its text holds
+both a line break and the file's separator, and also both begins and ends with one or the other. Other
+cells of several lines are read. The input can't always settle what was meant, so the rule has a limit
+each way:
 - A real list or note of that shape is refused too. Begin or end it with a word.
 - A mark is only recognized if it's alone in its cell. With a space or other text after the first
   mark, or before the second, the rows can still be read as one, with no warning.

@@ -9,6 +9,9 @@ pub data Mistake { line: Int, message: Text }
 pub const item_separators = ascii_set(";\r\n")
 const line_breaks = ascii_set("\r\n")
 
+// Each is written as its `matching_key`.
+const ditto_marks: List<Text> = ["\"", "“", "”", "\u{3003}", "''"]
+
 pub type Row { reader: read csv.Reader, headings: [Text] }
 
 // Calls `handle` for each row below the headings that isn't blank. The file may have other columns
@@ -35,15 +38,25 @@ pub fn each_row(
         fail row.mistake("a row has a different number of cells than the header")
       }
 
+      keys = matching_keys(reader.row)
+
       // Two files were joined. Skipping the row isn't safe, since their columns may differ.
-      if count_named(reader.row, columns) == columns.size {
+      if count_named(keys, columns) == columns.size {
         fail row.mistake("these are headings again, and a file can only have one set")
       }
 
-      if find_unheaded_text(reader.row, headings) is some(at) {
+      if find_unheaded_text(keys, headings) is some(at) {
         fail row.mistake(
           "column {at + 1} has text but no heading, so move the text or name the column"
         )
+      }
+
+      for at, heading in headings {
+        if ditto_marks.has(keys[at]) and (columns.has(heading) or optional_columns.has(heading)) {
+          fail row.mistake(
+            "the cell under {heading} is only a ditto mark, so write out what it stands for"
+          )
+        }
       }
 
       handle(row)
@@ -71,6 +84,8 @@ fn next_filled_row(edit reader: csv.Reader, separator: csv.Separator) -> Bool {
   false
 }
 
+fn matching_keys(cells: [Text]) -> List<Text> { cells.map(cell => matching_key(cell)) }
+
 fn is_blank(cells: [Text]) -> Bool { cells.all(cell => unicode.trim(cell).is_empty()) }
 
 // CSV takes two ditto marks (") for the quotes around one cell. That cell holds the end of one row
@@ -85,10 +100,10 @@ fn looks_like_joined_rows(cell: [u8], separator: csv.Separator) -> Bool {
 
 // Such text may have spilled from the cell before it. Columns before the first heading don't count,
 // since exports put row numbers there.
-fn find_unheaded_text(cells: [Text], headings: [Text]) -> Int? {
+fn find_unheaded_text(keys: [Text], headings: [Text]) -> Int? {
   first = try headings.find_where(heading => not heading.is_empty())
   for at in first..headings.size {
-    if headings[at].is_empty() and not matching_key(cells[at]).is_empty() { return at }
+    if headings[at].is_empty() and not keys[at].is_empty() { return at }
   }
 
   none
@@ -96,7 +111,7 @@ fn find_unheaded_text(cells: [Text], headings: [Text]) -> Int? {
 
 fn read_headings(edit reader: csv.Reader, separator: csv.Separator, columns: [Str]) -> List<Text> {
   headings = if next_filled_row(edit reader, separator) {
-    reader.row.map(cell => column_name(cell))
+    matching_keys(reader.row).map(key => column_name(key))
   } else {
     []
   }
@@ -112,7 +127,7 @@ fn read_headings(edit reader: csv.Reader, separator: csv.Separator, columns: [St
   headings
 }
 
-fn column_name(heading: Str) -> Text { matching_key(heading).replace(" ", "_") }
+fn column_name(key: Str) -> Text { key.replace(" ", "_") }
 
 // Returns the separator that reveals the most of these columns. Only the headings are looked at,
 // since the lines of a long list of items can pass for rows with another separator.
@@ -127,15 +142,15 @@ fn count_columns(text: Str, separator: csv.Separator, columns: [Str]) -> Int {
 
   // Quoted headings can't be read with the wrong separator. If none works, each_row says why.
   while (reader.next() catch _ { return -1 }) {
-    if not is_blank(reader.row) { return count_named(reader.row, columns) }
+    if not is_blank(reader.row) { return count_named(matching_keys(reader.row), columns) }
   }
 
   0
 }
 
-// Returns how many of the columns have their heading among these cells.
-fn count_named(cells: [Text], columns: [Str]) -> Int {
-  headings = cells.map(cell => column_name(cell))
+// Returns how many of the columns have their heading among the keys of a row's cells.
+fn count_named(keys: [Text], columns: [Str]) -> Int {
+  headings = keys.map(key => column_name(key))
   columns.count(column => headings.any(heading => heading == column))
 }
 

@@ -173,6 +173,8 @@ test "text is only ignored under a heading, or before the first one" (extras: Ex
 const ditto_message =
   "a cell looks like rows joined by ditto marks, so write out what they stand for"
 
+const lone_ditto_message = "is only a ditto mark, so write out what it stands for"
+
 test "a pair of ditto marks in any two rows refuses the file" (
   export: Export,
   between: List<[Cell; 3]>,
@@ -219,7 +221,7 @@ fn Piece.typed(self, separator: Str) -> Text {
   }
 }
 
-test "a quoted cell is read as it's written, unless it has the shape of joined rows" (
+test "a quoted cell is read as it's written, unless it's a ditto mark or looks like joined rows" (
   pieces: List<Piece>,
 ) {
   separator = each(",", ";", "\t", "|")
@@ -233,6 +235,8 @@ test "a quoted cell is read as it's written, unless it has the shape of joined r
 
   if is_joined {
     expect mistake_in(text) == "line 2: {ditto_message}"
+  } else if cell.trim() == Piece.quote.typed(separator) {
+    expect mistake_in(text) == "line 2: the cell under items {lone_ditto_message}"
   } else {
     expect rows_in(text) == ["ann ann {cell.replace("\"\"", "\"").trim()}"]
   }
@@ -263,7 +267,7 @@ test "a cell is refused just when all that it holds is a ditto mark" {
         cell = strokes.map(stroke => stroke.typed).join("")
         seen = strokes.map(stroke => stroke.seen).join("")
         expected = if seen.trim() is "\"" | "“" | "”" | "\u{3003}" | "''" {
-          "line 2: the cell under role is only a ditto mark, so write out what it stands for"
+          "line 2: the cell under role {lone_ditto_message}"
         } else {
           "no mistake"
         }
