@@ -1007,3 +1007,27 @@ test "a lone ditto mark is refused in every column that's read, and in no other"
     }
   })
 }
+
+test "a second file or site doesn't replace the first" with scenarios {
+  with_two_desks(() => {
+    write_file("more", request_heading + clear_in_lisbon)
+    expect run_check("--requests more") == refusal("--requests was given twice (see --help)")
+    expect run_check("--site Oslo --site Lisbon") == refusal("--site was given twice (see --help)")
+  })
+}
+
+test "every option is refused if it's given twice, even with the same value" with scenarios {
+  with_two_desks(() => {
+    needed: List<Text> = ["--requests requests", "--setups setups", "--catalog catalog"]
+    others: List<Text> = [
+      "--site Oslo", "--today 2027-01-08", "--min-peers 5", "--common 80", "--rare 20", "--suggest",
+    ]
+    for option in needed + others {
+      rest = needed.filter(other => other != option).join(" ")
+      for again in [option, option.replace(" ", "=")] {
+        expect run_command("{option} {rest} {again}")
+          == refusal("{option.cut(' ').0} was given twice (see --help)")
+      }
+    }
+  })
+}
