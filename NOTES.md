@@ -29,6 +29,7 @@ None.
 14. A site that's in neither the requests nor the setups never gets an all clear.
 15. Text under a blank heading that follows a filled one never leads to a report.
 16. Nor does a cell that holds only a ditto mark, in a column that's read.
+17. No option is dropped in silence: one that's given twice is refused.
 
 ## Other rules
 - A file's cells may be separated by commas, semicolons, tabs or bars. Its headings decide which.
@@ -72,7 +73,7 @@ None.
 - `--site` goes by the site in a hire's request, even if their early setup has another. A site that's
   only in such a setup can still be named.
 - The "Left out" line covers the whole company, even with `--site`, and comes after the "Skipped" line.
-- If an option is given twice, the last one counts. So a run can't name two sites.
+- `--help` prints the help as soon as it's reached, whatever follows it, even a repeated option.
 - A suggestion names one role, team or site, and never a combination such as "role;site".
 - `--suggest` loads its input as the report does, so it too needs `--today` if the local time zone
   can't be found.

@@ -31,6 +31,8 @@ The [report](example/report.txt) begins:
 | `--rare PERCENT` | 20 | an item is a rare extra if at most this share of peers have it |
 | `--suggest` | | print [suggestions for `goes_with`](#suggesting-marks) in place of the report |
 
+An option that's given twice is refused, even with the same value.
+
 It exits with 0 if all is clear, 1 if a request has findings or couldn't be compared, 2 if the input
 can't be used, and 3 if the report couldn't be written. It changes no files.
 

@@ -45,6 +45,17 @@ table Exit     | code: u8 {
 
 type BadInput { message: Text }
 
+fn read_options() -> Options {
+  options = cli.read<Options>("hirecheck", reject_repeats: true)
+
+  // `reject_repeats` only covers the options that take a value.
+  if Env.args().count(arg => arg == "--suggest") > 1 {
+    fail cli.invalid("hirecheck", "--suggest was given twice")
+  }
+
+  options
+}
+
 fn read_file<T: Owned>(file: cli.File, parse: fn(Str) -> T fails Mistake) -> T {
   text = io.read_text(file.path()) catch e { fail BadInput { message: "{e.unquoted()}" } }
   parse(text) catch e {
@@ -161,7 +172,7 @@ fn main() -> u8 {
     }
   }
 
-  options = cli.read<Options>("hirecheck") catch e { return cli.report(e) }
+  options = read_options() catch e { return cli.report(e) }
   desk = load(options) catch e {
     return io.report(Exit.bad_input.code, "hirecheck: {system.unquoted_line(e.message)}")
   }
