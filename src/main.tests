@@ -1031,3 +1031,31 @@ test "every option is refused if it's given twice, even with the same value" wit
     }
   })
 }
+
+test "a hyphen or a missing underscore in a heading doesn't turn the marks off" with scenarios {
+  with_two_sites(() => {
+    items = "Laptop,3,,\nOslo badge,2,,site\nLisbon badge,2,,site\n"
+    request = "Bo,Engineer,Core,Lisbon,2027-02-01,Laptop;Oslo badge\n"
+    expected = """
+      Bo (Engineer, Core, Lisbon), first day 2027-02-01, in 24 days
+        Compared with 5 peers: same role and team.
+        Widened from: same role, team and site (0).
+        - probable omission  Lisbon badge  5 of 5 peers  same site; if added, arrives 2027-01-10
+        - rare extra         Oslo badge    0 of 5 peers  same site
+        Possibly copied from Dana (Engineer, Core, Oslo) or 4 others as close: 2 of 2 items in common.
+
+      Checked 1 request as of 2027-01-08: 1 to look at, with 2 findings.
+
+      """
+    write_file("requests", request_heading + request)
+    write_file(
+      "catalog",
+      "item,delivery_days,prerequisites,{each("goes-with", "GoesWith")}\n{items}",
+    )
+    expect run_check() == CommandResult { exit_code: 1, stdout: expected }
+
+    write_file("requests", "person,role,team,site,FirstDay,items\n{request}")
+    write_file("catalog", "item,Delivery-Days,prerequisites,goes-with\n{items}")
+    expect run_check() == CommandResult { exit_code: 1, stdout: expected }
+  })
+}
