@@ -277,3 +277,70 @@ test "a cell is refused just when all that it holds is a ditto mark" {
     }
   }
 }
+
+table Joint  | typed: Str {
+  space      | " "
+  no_break   | "\u{a0}"
+  hyphen     | "-"
+  underscore | "_"
+}
+
+// Each joint goes before the letter at its place, or at the end.
+type Place = Int where 0 <= it <= 9
+data Spelling { joints: List<(Place, Joint)>, in_capitals: Bool }
+
+fn Spelling.of(self, letters: Str) -> Text {
+  var typed = ""
+  for at in 0..=letters.size {
+    for (place, joint) in @joints {
+      if min(place, letters.size) == at { typed += joint.typed }
+    }
+
+    if letters.get(at) is some(letter) { typed.push_char(Char(letter)) }
+  }
+
+  if @in_capitals { typed.upper_ascii() } else { typed }
+}
+
+fn days_and_marks(text: Str) -> List<Text> {
+  var rows = List<Text>()
+  each_row(text, ["item", "first_day"], ["goes_with"], row => {
+    rows.push("{row.cell("first_day")} {row.optional_cell("goes_with") else "unmarked"}")
+  })
+
+  rows
+}
+
+test "spaces, hyphens and underscores never matter in a heading" (ours: Spelling, other: Spelling) {
+  separator = each(",", ";", "\t", "|")
+  letters: List<Text> = ["item", "firstday", "goeswith"]
+  headings = letters.map(word => ours.of(word)).join(separator)
+  row = ["key", "today", "site"].join(separator)
+  expect days_and_marks("{headings}\n{row}\n") == ["today site"]
+
+  // Another spelling is the same heading, whether it's beside the first or below it.
+  expect days_and_marks("{headings}{separator}{other.of("firstday")}\n") fails Mistake {
+    line: 1,
+    message: "two columns have the same name",
+  }
+
+  expect days_and_marks("{headings}{separator}{other.of("goeswith")}\n") fails Mistake {
+    line: 1,
+    message: "two columns are named goes_with",
+  }
+
+  expect days_and_marks(
+    "{headings}\n{letters.map(word => other.of(word)).join(separator)}\n"
+  ) fails Mistake { line: 2, message: "these are headings again, and a file can only have one set" }
+
+  // The column is still one that's read.
+  expect days_and_marks("{headings}\n{row.replace("site", "”")}\n") fails Mistake {
+    line: 2,
+    message: "the cell under goes_with is only a ditto mark, so write out what it stands for",
+  }
+}
+
+test "any other misspelling is a column that's ignored" {
+  heading = each("go_with", "goes.with", "goes\u{2013}with", "with_goes")
+  expect days_and_marks("item,first_day,{heading}\nkey,today,site\n") == ["today unmarked"]
+}
