@@ -39,6 +39,7 @@ None.
 - A ditto mark in a list of items, as in `Laptop;”`, isn't alone in its cell, so it's an item's name.
 - Lines with only spaces or empty cells are skipped, even above the headings.
 - A heading of only spaces or invisible marks is blank, and a cell like that under it isn't text.
+  A heading of only hyphens or underscores is filled.
 - A file with a second row of headings, as when two exports are joined, is refused.
 - A file with two columns of the same name is refused if that column is a needed one, or is the
   catalog's `goes_with`.

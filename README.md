@@ -57,7 +57,9 @@ The input can't tell a typo from a new site. So a mistyped site that a colleague
 real one, and a new site's first hires show at every desk.
 
 ## The input
-Three UTF-8 CSV files with headings. Columns may come in any order, and others are ignored.
+Three UTF-8 CSV files with headings. Columns may come in any order, and others are ignored. In a
+heading, case, spaces, hyphens (-) and underscores don't matter, so `goes-with` and `GoesWith` are both
+`goes_with`. Any other misspelling of it is an ignored column, which leaves every item unmarked.
 
 | File | Columns |
 |-|-|

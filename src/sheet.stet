@@ -9,6 +9,9 @@ pub data Mistake { line: Int, message: Text }
 pub const item_separators = ascii_set(";\r\n")
 const line_breaks = ascii_set("\r\n")
 
+// These don't matter in a heading.
+const joints = ascii_set(" -_")
+
 // Each is written as its `matching_key`.
 const ditto_marks: List<Text> = ["\"", "“", "”", "\u{3003}", "''"]
 
@@ -25,7 +28,7 @@ pub fn each_row(
   {
     separator = find_separator(text, columns)
     var reader = csv.reader(text, separator)
-    headings = read_headings(edit reader, separator, columns)
+    headings = read_headings(edit reader, separator, columns, optional_columns)
     for column in optional_columns {
       if headings.count(heading => heading == column) > 1 {
         fail Mistake { line: reader.line, message: "two columns are named {column}" }
@@ -109,9 +112,18 @@ fn find_unheaded_text(keys: [Text], headings: [Text]) -> Int? {
   none
 }
 
-fn read_headings(edit reader: csv.Reader, separator: csv.Separator, columns: [Str]) -> List<Text> {
+// Returns the column's own name for each heading that's read, and the matching key of any other. So
+// only a blank heading is empty.
+fn read_headings(
+  edit reader: csv.Reader,
+  separator: csv.Separator,
+  columns: [Str],
+  optional_columns: [Str],
+) -> List<Text> {
   headings = if next_filled_row(edit reader, separator) {
-    matching_keys(reader.row).map(key => column_name(key))
+    matching_keys(reader.row).map(key => {
+      "{(columns + optional_columns).first_where(column => is_heading_of(key, column)) else key}"
+    })
   } else {
     []
   }
@@ -127,7 +139,18 @@ fn read_headings(edit reader: csv.Reader, separator: csv.Separator, columns: [St
   headings
 }
 
-fn column_name(key: Str) -> Text { key.replace(" ", "_") }
+// Compares them without their joints. It copies nothing, since it's asked of every cell of every
+// row.
+fn is_heading_of(key: [u8], column: [u8]) -> Bool {
+  var at = key.skip(0, joints)
+  for letter in column {
+    if joints.has(letter) { continue }
+    if key.get(at) != letter { return false }
+    at = key.skip(at + 1, joints)
+  }
+
+  at == key.size
+}
 
 // Returns the separator that reveals the most of these columns. Only the headings are looked at,
 // since the lines of a long list of items can pass for rows with another separator.
@@ -150,8 +173,7 @@ fn count_columns(text: Str, separator: csv.Separator, columns: [Str]) -> Int {
 
 // Returns how many of the columns have their heading among the keys of a row's cells.
 fn count_named(keys: [Text], columns: [Str]) -> Int {
-  headings = keys.map(key => column_name(key))
-  columns.count(column => headings.any(heading => heading == column))
+  columns.count(column => keys.any(key => is_heading_of(key, column)))
 }
 
 pub fn Row.line(self) -> Int { @reader.line }

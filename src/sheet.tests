@@ -341,6 +341,6 @@ test "spaces, hyphens and underscores never matter in a heading" (ours: Spelling
 }
 
 test "any other misspelling is a column that's ignored" {
-  heading = each("go_with", "goes.with", "goes\u{2013}with", "with_goes")
+  heading = each("go_with", "goes.with", "goes\u{2013}with", "with_goes", "goes", "goes_with_2")
   expect days_and_marks("item,first_day,{heading}\nkey,today,site\n") == ["today unmarked"]
 }
