@@ -37,35 +37,37 @@ pub fn each_row(
 
     while next_filled_row(edit reader, separator) {
       row = Row { reader, headings }
-      if reader.row.size != headings.size {
-        fail row.mistake("a row has a different number of cells than the header")
-      }
-
-      keys = matching_keys(reader.row)
-
-      // Two files were joined. Skipping the row isn't safe, since their columns may differ.
-      if count_named(keys, columns) == columns.size {
-        fail row.mistake("these are headings again, and a file can only have one set")
-      }
-
-      if find_unheaded_text(keys, headings) is some(at) {
-        fail row.mistake(
-          "column {at + 1} has text but no heading, so move the text or name the column"
-        )
-      }
-
-      for at, heading in headings {
-        if ditto_marks.has(keys[at]) and (columns.has(heading) or optional_columns.has(heading)) {
-          fail row.mistake(
-            "the cell under {heading} is only a ditto mark, so write out what it stands for"
-          )
-        }
-      }
-
+      row.check_cells(columns, optional_columns)
       handle(row)
     }
   } catch csv.ParseError(e) {
     fail Mistake { line: e.line, message: "{e.kind.message()}" }
+  }
+}
+
+// Refuses a row whose cells can't be taken as they stand.
+fn Row.check_cells(self, columns: [Str], optional_columns: [Str]) {
+  if @reader.row.size != @headings.size {
+    fail @mistake("a row has a different number of cells than the header")
+  }
+
+  keys = matching_keys(@reader.row)
+
+  // Two files were joined. Skipping the row isn't safe, since their columns may differ.
+  if count_named(keys, columns) == columns.size {
+    fail @mistake("these are headings again, and a file can only have one set")
+  }
+
+  if find_unheaded_text(keys, @headings) is some(at) {
+    fail @mistake("column {at + 1} has text but no heading, so move the text or name the column")
+  }
+
+  for at, heading in @headings {
+    if ditto_marks.has(keys[at]) and (columns.has(heading) or optional_columns.has(heading)) {
+      fail @mistake(
+        "the cell under {heading} is only a ditto mark, so write out what it stands for"
+      )
+    }
   }
 }
 
@@ -139,8 +141,7 @@ fn read_headings(
   headings
 }
 
-// Compares them without their joints. It copies nothing, since it's asked of every cell of every
-// row.
+// Compares the two without their joints. It copies nothing, since it runs on every cell of a file.
 fn is_heading_of(key: [u8], column: [u8]) -> Bool {
   var at = key.skip(0, joints)
   for letter in column {
