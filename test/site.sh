@@ -30,3 +30,14 @@ Skipped 1,200 requests for other sites.
 Left out 1,300 setups of people with pending requests.
 END
 tail -n 3 out | diff expected -
+
+# No colleague is in Evora, so this desk checks these hires too, though their early setups say Evora.
+awk 'BEGIN { for (i = 0; i < 10; i++) print "t" i ",Engineer,Core,Evora," }' >> setups
+awk 'BEGIN { for (i = 0; i < 10; i++) print "t" i ",Engineer,Core,Evora,2027-02-01," }' >> requests
+
+code=0
+"$PROGRAM" --requests requests --setups setups --catalog catalog --today 2027-01-08 \
+  --site Évora > out || code=$?
+[ "$code" = 1 ]
+grep -Fx 'Checked 110 requests as of 2027-01-08: 10 to look at, with 10 findings.' out
+grep -Fx 'Skipped 1,200 requests for other sites.' out
