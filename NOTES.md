@@ -1,7 +1,9 @@
 # Notes
 
 ## Open questions about the spec
-None.
+- Does rule 16 lift README.md's limit on bare ditto marks? If Bo's items are a bare `"` and the next
+  row ends in `Monitor 27"`, CSV reads one quoted cell, and that row is lost. No cell then holds only a
+  mark, and a real list may begin with a line break too, so such a file is still read.
 
 ## Rules that must always hold
 1. Nothing is called an omission or a rare extra on the word of fewer peers than the minimum.

@@ -212,7 +212,8 @@ Proved about a run:
 Only tested:
 - Reading the files and options, and finding the local date. That includes that each file is used for
   what its option says, that every row reaches its person or the catalog, that a `goes_with` cell
-  becomes the right mark, and that ditto marks are refused.
+  becomes the right mark, which spellings are the same heading, and that ditto marks, text under a
+  blank heading and repeated options are refused.
 - Which spellings are the same name, in the files or after `--site`. To the proofs, a name that's
   spelled in two ways is two names. So a hire's own setup can still count as evidence, and can then
   make a mistyped site pass as a real one.
