@@ -1,43 +1,43 @@
 # Notes
 
 ## Open questions about the spec
-- Does rule 16 lift README.md's limit on bare ditto marks? If Bo's items are a bare `"` and the next
-  row ends in `Monitor 27"`, CSV reads one quoted cell, and that row is lost. No cell then holds only a
-  mark, and a real list may begin with a line break too, so such a file is still read.
+There are none.
 
 ## Rules that must always hold
-1. Nothing is called an omission or a rare extra on the word of fewer peers than the minimum.
+1. An item is an omission or a rare extra exactly when it has at least the minimum of peers, and either
+   most of them have it and the request lacks it, or few of them have it and it's requested. A missing
+   prerequisite isn't also an omission.
 2. A new hire is compared with the closest group that is large enough. A marked item, which goes with
-   a role, team or site, has its own group: the closest large one that shares those with the hire, or
-   else the widest that does. An item's peers, in these rules, are the people in its group.
+   a role, team or site, is only ever judged or counted among people who share those with the hire: in
+   the closest such group that is large enough, or else the widest. An item's peers, in these rules,
+   are the people in its group.
 3. A pending request is never evidence, for itself or for another request. Nor is a hire's own setup,
-   whichever of the four apostrophes is typed, and even if `--site` skips their request.
+   whichever of the four apostrophes is typed, and even if `--site` skips their request. A colleague,
+   in these rules, is someone with a setup and no pending request.
 4. Each finding says exactly how many peers have the item, and how many were compared. A person counts
-   once, however many rows they have. A suggestion's counts are exact too, and leave out pending hires.
-5. If an item has enough peers, it's reported when most have it and the request lacks it, and when it's
-   requested and few have it. Nothing else is called an omission or a rare extra.
-6. A requested item that can't arrive by the first day is always reported, even if a prerequisite is
+   once, however many rows they have. A suggestion's counts are exact too, and are only of colleagues.
+5. A requested item that can't arrive by the first day is always reported, even if a prerequisite is
    the cause.
-7. A prerequisite that the request lacks is always reported, and nothing else is called one.
-8. Every request that `--site` doesn't skip gets its own review, in which no finding is listed twice.
-9. A pair of ditto marks, each alone in its cell, never makes a row vanish: the file is refused.
+6. A prerequisite that the request lacks is always reported, and nothing else is called one.
+7. A requested item that can't be judged never passes in silence: it's reported as having too few
+   peers, or the whole request as not compared.
+8. A request counts as skipped exactly when `--site` is given, and the request's site is another that
+   some colleague has. Every other request gets its own review, in which no finding is listed twice.
+9. A site that's in neither the requests nor the setups never gets an all clear.
 10. The report's last two lines account for exactly the colleagues' uncatalogued items and the
     colleagues with no items, and change no finding.
-11. A marked item is never judged or counted among people who don't share what it goes with.
-12. A requested item that can't be judged never passes in silence: it's reported as having too few
-    peers, or the whole request as not compared.
-13. With `--site`, a request counts as skipped exactly when its site is another that some colleague
-    has. Every other is reported. A pending hire's setup isn't a colleague's.
-14. A site that's in neither the requests nor the setups never gets an all clear.
-15. Text under a blank heading that follows a filled one never leads to a report.
-16. Nor does a cell that holds only a ditto mark, in a column that's read.
-17. No option is dropped in silence: one that's given twice is refused.
+11. A ditto mark that's alone in its cell is never taken for a name, and a pair of bare ones never makes
+    a row vanish. The file is refused for one in a column that's read, and for such a pair in any column.
+12. Text under a blank heading that follows a filled one never leads to a report.
+13. No option is dropped in silence: one that's given twice is refused.
 
 ## Other rules
 - A file's cells may be separated by commas, semicolons, tabs or bars. Its headings decide which.
-- Quotes follow CSV's rules, so an unquoted inch mark, as in 27" monitor, refuses the file.
-- The rule for bare ditto marks covers every cell, even in the headings or an unused column. Marks that
-  break another of CSV's rules instead, as a single one does, are refused with that rule's message.
+- Quotes follow CSV's rules. So an unquoted inch mark, as in 27" monitor, refuses the file, and so does
+  a single bare ditto mark, each with CSV's own message. But when the ditto mark comes first and the
+  inch mark ends a cell of a later row, CSV reads them as the quotes around one cell, and a row can be
+  lost. The owner has accepted that limit.
+- The rule for a pair of bare ditto marks covers the headings too.
 - A ditto mark in a list of items, as in `Laptop;”`, isn't alone in its cell, so it's an item's name.
 - Lines with only spaces or empty cells are skipped, even above the headings.
 - A heading of only spaces or invisible marks is blank, and a cell like that under it isn't text.
