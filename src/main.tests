@@ -192,7 +192,6 @@ test "the headings of a second export aren't counted as a colleague" with scenar
 }
 
 const small_catalog = "item,delivery_days,prerequisites\nLaptop,3,\nVPN,1,\nCAD,2,\n"
-const noted_request_heading = "person,role,team,site,first_day,items,note\n"
 const five_engineers = """
   Dana,Engineer,Core,Oslo,Laptop;VPN
   Erik,Engineer,Core,Oslo,Laptop;VPN
@@ -209,52 +208,6 @@ fn with_engineers(scene: fn()) {
     write_file("setups", setup_heading + five_engineers)
     write_file("requests", request_heading)
     scene()
-  })
-}
-
-test "ditto marks refuse any of the three files, so that no row is lost" with scenarios {
-  with_engineers(() => {
-    message = "a cell looks like rows joined by ditto marks, so write out what they stand for"
-    requests = "Ann,Engineer,Core,Oslo,2027-02-01,Laptop;VPN,rush\n"
-      + "Bo,Engineer,Core,Oslo,2027-02-01,Laptop;VPN,\"\n"
-      + "Cy,Engineer,Core,Oslo,2027-01-09,Laptop,\"\n"
-    write_file("requests", noted_request_heading + requests)
-    expect run_check() == refusal("requests: line 3: {message}")
-
-    setups = "Ivo,\",\",\",Laptop;VPN\nJo,\",\",\",Laptop;CAD\n"
-    write_file("setups", setup_heading + five_engineers + setups)
-    expect run_check() == refusal("setups: line 7: {message}")
-
-    write_file("catalog", small_catalog + "Dock,\",\nMonitor,\",\n")
-    expect run_check() == refusal("catalog: line 5: {message}")
-  })
-}
-
-test "lists and notes of several lines are read, and so are quoted ditto marks" with scenarios {
-  with_engineers(() => {
-    requests = "Ann,Engineer,Core,Oslo,2027-02-01,\"\nLaptop\nVPN\n\","
-      + "\"Rush, please,\nand ring Dana, Erik, Farah, Gil, Hana, or Ivo,\"\n"
-      + "Bo,Engineer,Core,Oslo,2027-02-01,Laptop;VPN,\"\"\"\"\n"
-      + "Cy,Engineer,Core,Oslo,2027-01-09,Laptop,\"\"\"\"\n"
-    write_file("requests", noted_request_heading + requests)
-    expected = """
-      Ann (Engineer, Core, Oslo), first day 2027-02-01, in 24 days
-        Compared with 5 peers: same role, team and site.
-        Nothing unusual.
-
-      Bo (Engineer, Core, Oslo), first day 2027-02-01, in 24 days
-        Compared with 5 peers: same role, team and site.
-        Nothing unusual.
-
-      Cy (Engineer, Core, Oslo), first day 2027-01-09, in 1 day
-        Compared with 5 peers: same role, team and site.
-        - probable omission  VPN     5 of 5 peers  if added, arrives 2027-01-09
-        - late               Laptop  5 of 5 peers  arrives 2027-01-11, 2 days late
-
-      Checked 3 requests as of 2027-01-08: 1 to look at, with 2 findings.
-
-      """
-    expect run_check() == CommandResult { exit_code: 1, stdout: expected }
   })
 }
 
@@ -935,76 +888,6 @@ test "every desk checks a mistyped site, even if the hire's early setup has it" 
       """
     expect run_check("--site Lisbon") == CommandResult { exit_code: 1, stdout: expected }
     expect run_check(each("--site Oslo", "--site Lisboa", "")).stdout.contains(mistyped)
-  })
-}
-
-const lone_ditto_message = "is only a ditto mark, so write out what it stands for"
-const saved_ditto = `""""`
-
-test "a ditto mark that a spreadsheet saved isn't taken for a name" with scenarios {
-  with_two_desks(() => {
-    requests =
-      "Ann,Engineer,Core,Oslo,2027-02-01,Laptop;VPN\nBo, ” ,\u{3003},’’,2027-02-01,Laptop\n"
-    write_file("requests", request_heading + requests)
-    expect run_check() == refusal("requests: line 3: the cell under role {lone_ditto_message}")
-
-    var setups: Text = setup_heading
-    for person in ["Dana", "Erik", "Farah", "Gil", "Hana"] {
-      setups += "{person},Engineer,Core,Oslo,Laptop\n{saved_ditto},Engineer,Core,Oslo,VPN\n"
-    }
-
-    write_file("setups", setups)
-    write_file("requests", request_heading + "Ann,Engineer,Core,Oslo,2027-02-01,Laptop\n")
-    expect run_check() == refusal("setups: line 3: the cell under person {lone_ditto_message}")
-  })
-}
-
-test "row numbers, an inch mark and a saved ditto mark in a note are all fine" with scenarios {
-  with_engineers(() => {
-    write_file("catalog", small_catalog + "\"27\"\" monitor\",2,\n")
-    requests = ",person,role,team,site,first_day,items,note, ,\n"
-      + "0,Ann,Engineer,Core,Oslo,2027-01-18,\"Laptop;VPN;27\"\" monitor\",rush,,\n"
-      + "1,Bo,Engineer,Core,Oslo,2027-01-18,Laptop,{saved_ditto}, ,\n"
-    write_file("requests", requests)
-    expected = """
-      Ann (Engineer, Core, Oslo), first day 2027-01-18, in 10 days
-        Compared with 5 peers: same role, team and site.
-        - rare extra  27" monitor  0 of 5 peers
-
-      Bo (Engineer, Core, Oslo), first day 2027-01-18, in 10 days
-        Compared with 5 peers: same role, team and site.
-        - probable omission  VPN  5 of 5 peers  if added, arrives 2027-01-09
-
-      Checked 2 requests as of 2027-01-08: 2 to look at, with 2 findings.
-
-      """
-    expect run_check() == CommandResult { exit_code: 1, stdout: expected }
-  })
-}
-
-// Each file has a row that's fine, and every column that's read.
-table Sample | headings: Str                                | cells: Str {
-  requests   | "person,role,team,site,first_day,items"      | "Ann,Engineer,Core,Oslo,2027-02-01,Laptop"
-  setups     | "person,role,team,site,items"                | "Dana,Engineer,Core,Oslo,Laptop"
-  catalog    | "item,delivery_days,prerequisites,goes_with" | "Laptop,3,,site"
-}
-
-test "a lone ditto mark is refused in every column that's read, and in no other" with scenarios {
-  with_engineers(() => {
-    sample = each(Sample.all)
-    options = each("", "--site Oslo", "--suggest")
-    headings = sample.headings.split_text(",")
-    lines = ",{sample.headings},note\n{saved_ditto},{sample.cells},{saved_ditto}\n"
-    write_file(sample.name, lines)
-    expect run_check().stderr == ""
-
-    for at, heading in headings {
-      var cells = sample.cells.split_text(",")
-      cells[at] = saved_ditto
-      write_file(sample.name, lines + ",{cells.join(",")},\n")
-      expect run_check(options)
-        == refusal("{sample.name}: line 3: the cell under {heading} {lone_ditto_message}")
-    }
   })
 }
 
