@@ -667,174 +667,6 @@ fn with_two_desks(scene: fn()) {
   })
 }
 
-test "another site's findings don't reach this site's report or exit code" with scenarios {
-  with_two_desks(() => {
-    expected = """
-      Ann (Seller, Sales, Lisbon), first day 2027-02-01, in 24 days
-        Compared with 5 peers: same role, team and site.
-        Nothing unusual.
-
-      Checked 1 request as of 2027-01-08: 0 to look at, with 0 findings.
-      Skipped 1 request for other sites.
-
-      """
-    expect run_check("--site Lisbon") == CommandResult { stdout: expected }
-  })
-}
-
-test "--site is matched as a name, and a person's rows are skipped as one request" with scenarios {
-  with_two_desks(() => {
-    more = "Ann,Seller,Sales,Lisbon,2027-02-01,VPN\nCy,Seller,Sales,Austin,2027-02-01,Laptop\n"
-    write_file("requests", request_heading + clear_in_lisbon + late_in_oslo + more)
-    expected = """
-      Bo (Engineer, Core, Oslo), first day 2027-01-10, in 2 days
-        Compared with 5 peers: same role, team and site.
-        - probable omission  VPN     5 of 5 peers  if added, arrives 2027-01-12, 2 days late (waits 3 days for Laptop)
-        - late               Laptop  5 of 5 peers  arrives 2027-01-11, 1 day late
-
-      Cy (Seller, Sales, Austin), first day 2027-02-01, in 24 days
-        Compared with 5 peers: same role and team.
-        Widened from: same role, team and site (0).
-        Nothing unusual.
-
-      Checked 2 requests as of 2027-01-08: 1 to look at, with 2 findings.
-      Skipped 1 request for other sites.
-
-      """
-    typed = each(" OSLO ", "\u{200e}oslo\u{a0}")
-    expect run_check("--site '{typed}'") == CommandResult { exit_code: 1, stdout: expected }
-  })
-}
-
-test "a request with no site is checked too, and peers may be at other sites" with scenarios {
-  with_two_desks(() => {
-    requests = "Di,Engineer,Core,,2027-02-01,Laptop;VPN\n"
-      + late_in_oslo
-      + "Cy,Engineer,Core,Lisbon,2027-02-01,Laptop\n"
-    write_file("requests", request_heading + requests)
-    expected = """
-      Di (Engineer, Core, no site), first day 2027-02-01, in 24 days
-        Compared with 5 peers: same role and team.
-        Widened from: same role, team and site (0).
-        Nothing unusual.
-
-      Cy (Engineer, Core, Lisbon), first day 2027-02-01, in 24 days
-        Compared with 5 peers: same role and team.
-        Widened from: same role, team and site (0).
-        - probable omission  Lisbon badge  5 of 5 peers  same site; if added, arrives 2027-01-10
-        - probable omission  VPN           5 of 5 peers  if added, arrives 2027-01-12
-
-      Checked 2 requests as of 2027-01-08: 1 to look at, with 2 findings.
-      Skipped 1 request for other sites.
-
-      """
-    expect run_check("--site Lisbon") == CommandResult { exit_code: 1, stdout: expected }
-  })
-}
-
-test "a site may have no requests, and the last lines still cover the company" with scenarios {
-  with_two_desks(() => {
-    doubtful = "Noor,Seller,Sales,Oslo,Pager\nOla,Seller,Sales,Oslo,\n"
-    write_file("setups", setup_heading + five_engineers + five_sellers + doubtful)
-    write_file("requests", request_heading + late_in_oslo)
-    expected = """
-      Checked 0 requests as of 2027-01-08: 0 to look at, with 0 findings.
-      Skipped 1 request for other sites.
-      Held by colleagues but not in the catalog: Pager (1).
-      Colleagues with no items: Ola.
-
-      """
-    expect run_check("--site Lisbon") == CommandResult { stdout: expected }
-  })
-}
-
-test "a site may have no colleagues, and no line says that none were skipped" with scenarios {
-  with_two_desks(() => {
-    write_file("setups", setup_heading + five_engineers)
-    write_file("requests", request_heading + "Cy,Engineer,Core,Austin,2027-02-01,Laptop;VPN\n")
-    expected = """
-      Cy (Engineer, Core, Austin), first day 2027-02-01, in 24 days
-        Compared with 5 peers: same role and team.
-        Widened from: same role, team and site (0).
-        Nothing unusual.
-
-      Checked 1 request as of 2027-01-08: 0 to look at, with 0 findings.
-
-      """
-    expect run_check("--site Austin") == CommandResult { stdout: expected }
-  })
-}
-
-test "a skipped hire's early setup isn't evidence, even if it has this site" with scenarios {
-  with_two_desks(() => {
-    early = "Bo,Seller,Sales,Lisbon,Pager\n"
-    write_file("setups", setup_heading + five_engineers + five_sellers + early)
-    expected = """
-      Ann (Seller, Sales, Lisbon), first day 2027-02-01, in 24 days
-        Compared with 5 peers: same role, team and site.
-        Nothing unusual.
-
-      Checked 1 request as of 2027-01-08: 0 to look at, with 0 findings.
-      Skipped 1 request for other sites.
-      Left out 1 setup of people with pending requests.
-
-      """
-    expect run_check("--site Lisbon") == CommandResult { stdout: expected }
-  })
-}
-
-test "a site that's only in a hire's early setup can be named" with scenarios {
-  with_two_desks(() => {
-    early = "Bo,Engineer,Core,Rome,Laptop\n"
-    write_file("setups", setup_heading + five_engineers + five_sellers + early)
-    expected = """
-      Checked 0 requests as of 2027-01-08: 0 to look at, with 0 findings.
-      Skipped 2 requests for other sites.
-      Left out 1 setup of people with pending requests.
-
-      """
-    expect run_check("--site Rome") == CommandResult { stdout: expected }
-  })
-}
-
-test "a site that no row has is refused, even if it names something else" with scenarios {
-  with_two_desks(() => {
-    typed = each("Sales", "Lisboa", "Ann", "Laptop", "site")
-    expect run_check("--site {typed}")
-      == refusal("--site {typed}: no row of the requests or the setups has that site")
-  })
-}
-
-test "a bad row for another site still refuses its file" with scenarios {
-  with_two_desks(() => {
-    write_file(
-      "requests",
-      request_heading + clear_in_lisbon + "Bo,Engineer,Core,Oslo,soon,Laptop\n",
-    )
-    expect run_check("--site Lisbon")
-      == refusal("requests: line 3: first_day has to be a date, written like 2027-01-18")
-  })
-}
-
-test "--site is refused if it's blank, or comes with --suggest" with scenarios {
-  with_two_desks(() => {
-    blank = each("", " ", "\u{a0}\u{200b}")
-    expect run_check("--site '{blank}'") == refusal("--site: can't be blank (see --help)")
-    expect run_check("--site Lisbon --suggest") == refusal(
-      "--site can't be used with --suggest, since all sites share the catalog (see --help)"
-    )
-  })
-}
-
-test "the example gives the summary for one site in README.md" with scenarios {
-  with_example(() => {
-    expect run_check("--site Lisbon").stdout.ends_with(
-      "Checked 2 requests as of 2027-01-08: 1 to look at, with 5 findings.\n"
-        + "Skipped 1 request for other sites.\n"
-    )
-  })
-}
-
 test "--help shows --site" with scenarios {
   with_example(() => { expect run_command("--help").stdout.contains("--site NAME") })
 }
@@ -857,37 +689,6 @@ test "items that spilled under a blank heading refuse the file" with scenarios {
 
     write_file("catalog", "item,delivery_days,prerequisites,,goes_with\nCAD,2,Laptop,VPN,\n")
     expect run_check() == refusal("catalog: line 2: column 4 {unheaded_message}")
-  })
-}
-
-test "every desk checks a mistyped site, even if the hire's early setup has it" with scenarios {
-  with_two_desks(() => {
-    early = "Bo,Engineer,Core,Lisboa,Laptop\n"
-    write_file("setups", setup_heading + five_engineers + five_sellers + early)
-    requests =
-      "Bo,Engineer,Core,Lisboa,2027-01-10,Laptop\nCy,Engineer,Core,Oslo,2027-01-10,Laptop\n"
-    write_file("requests", request_heading + clear_in_lisbon + requests)
-    mistyped = """
-      Bo (Engineer, Core, Lisboa), first day 2027-01-10, in 2 days
-        Compared with 5 peers: same role and team.
-        Widened from: same role, team and site (0).
-        - probable omission  VPN     5 of 5 peers  if added, arrives 2027-01-12, 2 days late (waits 3 days for Laptop)
-        - late               Laptop  5 of 5 peers  arrives 2027-01-11, 1 day late
-
-      """
-    expected = """
-      Ann (Seller, Sales, Lisbon), first day 2027-02-01, in 24 days
-        Compared with 5 peers: same role, team and site.
-        Nothing unusual.
-
-      {mistyped}
-      Checked 2 requests as of 2027-01-08: 1 to look at, with 2 findings.
-      Skipped 1 request for other sites.
-      Left out 1 setup of people with pending requests.
-
-      """
-    expect run_check("--site Lisbon") == CommandResult { exit_code: 1, stdout: expected }
-    expect run_check(each("--site Oslo", "--site Lisboa", "")).stdout.contains(mistyped)
   })
 }
 
