@@ -1,5 +1,6 @@
 // These tests run the real main on a simulated machine.
 import server/scenarios { CommandResult, run_command, write_file }
+import ./samples { marked_catalog_heading }
 
 const example_catalog: [u8] = embed "../example/catalog.csv"
 const example_setups: [u8] = embed "../example/setups.csv"
@@ -342,296 +343,6 @@ test "the last lines write names as findings and headings do" with scenarios {
   })
 }
 
-const marked_catalog_heading = "item,delivery_days,prerequisites,goes_with\n"
-
-test "a comma between marks refuses the catalog" with scenarios {
-  with_engineers(() => {
-    items = "Laptop,3,,\nOslo badge,2,,site\nLisbon badge,2,,\"team, site\"\n"
-    write_file("catalog", marked_catalog_heading + items)
-    expect run_check() == refusal(
-      "catalog: line 4: goes_with can only list role, team and site, separated by semicolons"
-    )
-  })
-}
-
-const two_sites = """
-  Dana,Engineer,Core,Oslo,Laptop;Oslo badge
-  Erik,Engineer,Core,Oslo,Laptop;Oslo badge
-  Farah,Engineer,Core,Oslo,Laptop;Oslo badge
-  Gil,Engineer,Core,Oslo,Laptop;Oslo badge
-  Hana,Engineer,Core,Oslo,Laptop;Oslo badge
-  Ivo,Seller,Sales,Lisbon,Laptop;Lisbon badge
-  Jo,Seller,Sales,Lisbon,Laptop;Lisbon badge
-  Kemi,Seller,Sales,Lisbon,Laptop;Lisbon badge
-  Luis,Seller,Sales,Lisbon,Laptop;Lisbon badge
-  Mei,Seller,Sales,Lisbon,Laptop;Lisbon badge
-
-  """
-
-// Five engineers in Oslo and five sellers in Lisbon each have their site's badge, which is marked.
-fn with_two_sites(scene: fn()) {
-  with_engineers(() => {
-    write_file(
-      "catalog",
-      marked_catalog_heading + "Laptop,3,,\nOslo badge,2,,site\nLisbon badge,2,,site\n",
-    )
-    write_file("setups", setup_heading + two_sites)
-    scene()
-  })
-}
-
-test "a badge is judged among the people at the hire's site" with scenarios {
-  with_two_sites(() => {
-    requests = """
-      Ann,Engineer,Core,Lisbon,2027-02-01,Laptop;Lisbon badge
-      Bo,Engineer,Core,Lisbon,2027-02-01,Laptop;Oslo badge
-      Cy,Engineer,Core,Oslo,2027-02-01,Laptop
-
-      """
-    write_file("requests", request_heading + requests)
-    expected = """
-      Ann (Engineer, Core, Lisbon), first day 2027-02-01, in 24 days
-        Compared with 5 peers: same role and team.
-        Widened from: same role, team and site (0).
-        Nothing unusual.
-
-      Bo (Engineer, Core, Lisbon), first day 2027-02-01, in 24 days
-        Compared with 5 peers: same role and team.
-        Widened from: same role, team and site (0).
-        - probable omission  Lisbon badge  5 of 5 peers  same site; if added, arrives 2027-01-10
-        - rare extra         Oslo badge    0 of 5 peers  same site
-        Possibly copied from Dana (Engineer, Core, Oslo) or 4 others as close: 2 of 2 items in common.
-
-      Cy (Engineer, Core, Oslo), first day 2027-02-01, in 24 days
-        Compared with 5 peers: same role, team and site.
-        - probable omission  Oslo badge  5 of 5 peers  if added, arrives 2027-01-10
-
-      Checked 3 requests as of 2027-01-08: 2 to look at, with 3 findings.
-
-      """
-    expect run_check() == CommandResult { exit_code: 1, stdout: expected }
-  })
-}
-
-test "an item whose own group is too small is reported, but isn't judged" with scenarios {
-  with_example(() => {
-    items = """
-      Laptop,3,,
-      Core login,1,,team
-      Core drive,4,Core login,team
-      Core pager,2,,team
-      Web drive,1,,team
-
-      """
-    write_file("catalog", marked_catalog_heading + items)
-    setups = """
-      Dana,Engineer,Core,Lisbon,Laptop;Core drive;Core login;Core pager
-      Erik,Engineer,Core,Lisbon,Laptop;Core drive;Core login
-      Farah,Engineer,Core,Lisbon,Laptop;Core drive;Core login
-      Gil,Engineer,Core,Lisbon,Laptop;Core drive;Core login
-      Ivo,Engineer,Web,Oslo,Laptop;Web drive
-      Jo,Engineer,Web,Oslo,Laptop;Web drive
-      Kemi,Engineer,Web,Oslo,Laptop;Web drive
-      Luis,Engineer,Web,Oslo,Laptop;Web drive
-      Mei,Engineer,Web,Oslo,Laptop;Web drive
-      Ann,Engineer,Core,Oslo,Laptop;Core drive
-
-      """
-    write_file("setups", setup_heading + setups)
-    write_file(
-      "requests",
-      request_heading + "Ann,Engineer,Core,Oslo,2027-01-11,Laptop;Core drive\n",
-    )
-    expected = """
-      Ann (Engineer, Core, Oslo), first day 2027-01-11, in 3 days
-        Compared with 5 peers: same role and site.
-        Widened from: same role, team and site (0); same role and team (4).
-        - missing prerequisite  Core login  4 of 4 peers  same team; needed by Core drive; if added, arrives 2027-01-09
-        - too few peers         Core drive  4 of 4 peers  same team; requested
-        - too few peers         Core pager  1 of 4 peers  same team; not requested
-        - late                  Core drive  4 of 4 peers  same team; arrives 2027-01-13, 2 days late (waits 1 day for Core login)
-
-      Checked 1 request as of 2027-01-08: 1 to look at, with 4 findings.
-      Left out 1 setup of people with pending requests.
-
-      """
-    expect run_check() == CommandResult { exit_code: 1, stdout: expected }
-  })
-}
-
-test "each mark has its own group, which a prerequisite doesn't share" with scenarios {
-  with_example(() => {
-    items = """
-      Goes With,item,delivery_days,prerequisites
-      ,Laptop,3,
-       Site ; ROLE;site;,Lab key,1,
-      site,Lisbon badge,2,
-      site,Parking,1,Permit
-      ,Permit,2,
-      ,Locker,1,Lisbon badge
-
-      """
-    write_file("catalog", items)
-    setups = """
-      Dana,Engineer,Core,Oslo,Laptop
-      Erik,Engineer,Core,Oslo,Laptop
-      Farah,Engineer,Core,Oslo,Laptop
-      Gil,Tester,Core,Lisbon,Laptop;Lisbon badge;Locker
-      Hana,Tester,Core,Lisbon,Laptop;Lisbon badge;Locker
-      Ida,Tester,Core,Lisbon,Laptop;Lisbon badge;Locker;Parking
-      Ivo,Engineer,Web,Lisbon,Laptop;Lab key;Parking
-      Jo,Engineer,Web,Lisbon,Laptop;Lab key;Parking
-      Kemi,Seller,Sales,Lisbon,Laptop;Parking
-      Luis,Seller,Sales,Lisbon,Laptop;Parking
-
-      """
-    write_file("setups", setup_heading + setups)
-    write_file(
-      "requests",
-      request_heading + "Ann,Engineer,Core,Lisbon,2027-02-01,Laptop;Lab key;Parking\n",
-    )
-    expected = """
-      Ann (Engineer, Core, Lisbon), first day 2027-02-01, in 24 days
-        Compared with 3 peers: same role and team.
-        Widened from: same role, team and site (0).
-        - missing prerequisite  Permit        0 of 3 peers  needed by Parking; if added, arrives 2027-01-10
-        - probable omission     Lisbon badge  3 of 3 peers  same team and site; if added, arrives 2027-01-10
-        - rare extra            Parking       1 of 3 peers  same team and site
-        - too few peers         Lab key       2 of 2 peers  same role and site; requested
-        Possibly copied from Ivo (Engineer, Web, Lisbon) or 1 other as close: 3 of 3 items in common.
-
-      Checked 1 request as of 2027-01-08: 1 to look at, with 4 findings.
-
-      """
-    expect run_check("--min-peers 3 --rare 35") == CommandResult { exit_code: 1, stdout: expected }
-  })
-}
-
-test "a hire with no site has no peers for a badge" with scenarios {
-  with_two_sites(() => {
-    setups = """
-      Noor,Seller,Sales,,Laptop;Oslo badge
-      Omar,Seller,Sales,,Laptop;Oslo badge
-      Pia,Seller,Sales,,Laptop;Oslo badge
-      Rui,Seller,Sales,,Laptop;Oslo badge
-      Sam,Seller,Sales,,Laptop;Oslo badge
-
-      """
-    write_file("setups", setup_heading + two_sites + setups)
-    requests = """
-      Ann,Engineer,Core,,2027-02-01,Laptop;Oslo badge
-      Bo,Engineer,Core,,2027-02-01,Laptop
-
-      """
-    write_file("requests", request_heading + requests)
-    expected = """
-      Ann (Engineer, Core, no site), first day 2027-02-01, in 24 days
-        Compared with 5 peers: same role and team.
-        Widened from: same role, team and site (0).
-        - too few peers  Oslo badge  0 of 0 peers  same site; requested
-
-      Bo (Engineer, Core, no site), first day 2027-02-01, in 24 days
-        Compared with 5 peers: same role and team.
-        Widened from: same role, team and site (0).
-        Nothing unusual.
-
-      Checked 2 requests as of 2027-01-08: 1 to look at, with 1 finding.
-
-      """
-    expect run_check() == CommandResult { exit_code: 1, stdout: expected }
-  })
-}
-
-test "marks change nothing if the whole company is too small" with scenarios {
-  with_two_sites(() => {
-    write_file("requests", request_heading + "Ann,Engineer,Core,Oslo,2027-01-09,Oslo badge\n")
-    expected = """
-      Ann (Engineer, Core, Oslo), first day 2027-01-09, in 1 day
-        Not compared with peers: the whole company has 10 current setups, and the minimum is 11.
-        - late  Oslo badge  0 of 0 peers  arrives 2027-01-10, 1 day late
-
-      Checked 1 request as of 2027-01-08: 1 to look at, with 1 finding.
-
-      """
-    expect run_check("--min-peers 11") == CommandResult { exit_code: 1, stdout: expected }
-  })
-}
-
-test "suggestions replace the report, and leave out pending hires and marked items" with scenarios {
-  with_example(() => {
-    items = """
-      Laptop,3,,
-      Oslo badge,2,,site
-      Lisbon badge,2,,
-      IDE,1,,
-      Core drive,1,,
-      CRM,1,,
-      Ledger,1,,
-
-      """
-    write_file("catalog", marked_catalog_heading + items)
-    setups = """
-      Dana,Engineer,Core,Oslo,Laptop;IDE;Core drive;Oslo badge;Lisbon badge;Pager
-      Erik,Engineer,Core,Oslo,Laptop;IDE;Core drive;Oslo badge;Pager
-      Farah,Engineer,Core,Oslo,Laptop;IDE;Core drive;Oslo badge;Pager
-      Gil,Engineer,Core,Oslo,Laptop;IDE;Core drive;Oslo badge;Pager
-      Hana,Engineer,Core,Lisbon,Laptop;IDE;Core drive;Lisbon badge;Pager
-      Ida,Engineer,Web,Oslo,Laptop;IDE;Oslo badge
-      Ivo,Seller,Sales,Lisbon,Laptop;CRM;Lisbon badge
-      Jo,Seller,Sales,Lisbon,Laptop;CRM;Lisbon badge
-      Kemi,Seller,Sales,Lisbon,Laptop;CRM;Lisbon badge
-      Luis,Seller,Sales,Lisbon,Laptop;CRM;Lisbon badge
-      Mei,Seller,Sales,Lisbon,Laptop;CRM
-      Noor,Buyer,Finance,,Laptop;Ledger
-      Omar,Buyer,Finance,,Laptop;Ledger
-      Pia,Buyer,Finance,,Laptop;Ledger
-      Rui,Buyer,Finance,,Laptop;Ledger
-      Ann,Buyer,Finance,Lisbon,Laptop;Ledger;Lisbon badge
-
-      """
-    write_file("setups", setup_heading + setups)
-    write_file("requests", request_heading + "Ann,Buyer,Finance,Lisbon,2027-01-09,Laptop\n")
-    expected = """
-      Core drive may go with team: Core 5 of 5, others 0 of 10.
-      CRM may go with role: Seller 5 of 5, others 0 of 10.
-      IDE may go with role: Engineer 6 of 6, others 0 of 9.
-      Lisbon badge may go with site: Lisbon 5 of 6, others 1 of 9.
-
-      """
-    expect run_check("--suggest") == CommandResult { stdout: expected }
-  })
-}
-
-test "the example gives the suggestions in README.md" with scenarios {
-  with_example(() => {
-    expected = """
-      Code repository may go with role: Engineer 6 of 6, others 0 of 5.
-      CRM may go with role: Account manager 5 of 5, others 0 of 6.
-      Headset may go with role: Account manager 4 of 5, others 1 of 6.
-      Monitor may go with role: Engineer 5 of 6, others 1 of 5.
-      VPN may go with role: Engineer 6 of 6, others 0 of 5.
-
-      """
-    expect run_check("--suggest") == CommandResult { stdout: expected }
-  })
-}
-
-test "it says so if there are no suggestions" with scenarios {
-  with_two_sites(() => {
-    write_file("catalog", "item,delivery_days,prerequisites\nLaptop,3,\nOslo badge,2,\n")
-    expect run_check("--suggest --min-peers 6") == CommandResult { stdout: "No suggestions.\n" }
-  })
-}
-
-test "all three files are checked before anything is suggested" with scenarios {
-  with_two_sites(() => {
-    file = each("catalog", "setups", "requests")
-    write_file(file, "nonsense\n")
-    column = if file == "catalog" { "item" } else { "person" }
-    expect run_check("--suggest") == refusal("{file}: line 1: there's no column \"{column}\"")
-  })
-}
-
 test "a suggestion writes names as findings and headings do" with scenarios {
   with_engineers(() => {
     item = "\u{200e}x\u{1b}[2J\ty"
@@ -713,33 +424,5 @@ test "every option is refused if it's given twice, even with the same value" wit
           == refusal("{option.cut(' ').0} was given twice (see --help)")
       }
     }
-  })
-}
-
-test "a hyphen or a missing underscore in a heading doesn't turn the marks off" with scenarios {
-  with_two_sites(() => {
-    items = "Laptop,3,,\nOslo badge,2,,site\nLisbon badge,2,,site\n"
-    request = "Bo,Engineer,Core,Lisbon,2027-02-01,Laptop;Oslo badge\n"
-    expected = """
-      Bo (Engineer, Core, Lisbon), first day 2027-02-01, in 24 days
-        Compared with 5 peers: same role and team.
-        Widened from: same role, team and site (0).
-        - probable omission  Lisbon badge  5 of 5 peers  same site; if added, arrives 2027-01-10
-        - rare extra         Oslo badge    0 of 5 peers  same site
-        Possibly copied from Dana (Engineer, Core, Oslo) or 4 others as close: 2 of 2 items in common.
-
-      Checked 1 request as of 2027-01-08: 1 to look at, with 2 findings.
-
-      """
-    write_file("requests", request_heading + request)
-    write_file(
-      "catalog",
-      "item,delivery_days,prerequisites,{each("goes-with", "GoesWith")}\n{items}",
-    )
-    expect run_check() == CommandResult { exit_code: 1, stdout: expected }
-
-    write_file("requests", "person,role,team,site,FirstDay,items\n{request}")
-    write_file("catalog", "item,Delivery-Days,prerequisites,goes-with\n{items}")
-    expect run_check() == CommandResult { exit_code: 1, stdout: expected }
   })
 }
