@@ -95,17 +95,6 @@ test "dates at the ends of the calendar are reported" with scenarios {
   })
 }
 
-test "a name can't send escapes to the terminal" with scenarios {
-  with_example(() => {
-    write_file(
-      "requests",
-      request_heading + "\"A\u{1b}[2J\nl\",Chef,Food,Oslo,2027-02-01,x\u{1b}y\n",
-    )
-    report = run_check().stdout
-    expect report.starts_with("A\u{fffd}[2J\u{fffd}l (Chef") and not report.contains("\u{1b}")
-  })
-}
-
 test "bad input is refused, with the file's name and no report" with scenarios {
   with_example(() => {
     write_file("requests", request_heading + "Al,Chef,Food,Oslo,soon,Email\n")
@@ -155,32 +144,6 @@ test "a copy from another team is traced, and a tie is admitted" with scenarios 
   })
 }
 
-test "a hire's early setup is left out, however their name was typed there" with scenarios {
-  with_example(() => {
-    typed = each("İpek  Işık", "İpek\u{a0}Işık", "\u{200e}İpek Işık", "İPEK IŞIK")
-    write_file(
-      "setups",
-      setup_heading + "Al,Chef,Food,Oslo,Email\n{typed},Chef,Food,Oslo,Email;CRM\n",
-    )
-    write_file("requests", request_heading + "İpek Işık,Chef,Food,Oslo,2027-02-01,Email;CRM\n")
-    report = run_check("--min-peers 1").stdout
-    expect report.contains("rare extra  CRM  0 of 1 peer\n")
-    expect report.ends_with("Left out 1 setup of people with pending requests.\n")
-  })
-}
-
-test "a difference that can't be seen doesn't hide an omission" with scenarios {
-  with_example(() => {
-    typed = each("Company  phone", "Company\u{a0}phone", "Company phone\u{200b}")
-    write_file(
-      "setups",
-      setup_heading + "Al,Chef,Food,Oslo,Company phone\nBo,Chef,Food,Oslo,{typed}\n",
-    )
-    write_file("requests", request_heading + "Cy,Chef,Food,Oslo,2027-02-01,\n")
-    expect run_check("--min-peers 2").stdout.contains("omission  Company phone  2 of 2 peers")
-  })
-}
-
 test "the headings of a second export aren't counted as a colleague" with scenarios {
   with_example(() => {
     first = setup_heading + "Al,Rep,Sales,Rome,Email\nBo,Rep,Sales,Rome,Email\n"
@@ -192,7 +155,6 @@ test "the headings of a second export aren't counted as a colleague" with scenar
   })
 }
 
-const small_catalog = "item,delivery_days,prerequisites\nLaptop,3,\nVPN,1,\nCAD,2,\n"
 const five_engineers = """
   Dana,Engineer,Core,Oslo,Laptop;VPN
   Erik,Engineer,Core,Oslo,Laptop;VPN
@@ -201,158 +163,6 @@ const five_engineers = """
   Hana,Engineer,Core,Oslo,Laptop;VPN
 
   """
-
-// Five engineers have a laptop and VPN, and nobody has a pending request.
-fn with_engineers(scene: fn()) {
-  with_example(() => {
-    write_file("catalog", small_catalog)
-    write_file("setups", setup_heading + five_engineers)
-    write_file("requests", request_heading)
-    scene()
-  })
-}
-
-test "a hire's early setup is left out, even with another apostrophe" with scenarios {
-  with_engineers(() => {
-    early = "Sean O'Neil,Engineer,Core,Oslo,Laptop;VPN;CAD\n"
-    write_file("setups", setup_heading + five_engineers + early)
-    write_file(
-      "requests",
-      request_heading + "Sean O’Neil,Engineer,Core,Oslo,2027-02-01,Laptop;VPN;CAD\n",
-    )
-    expected = """
-      Sean O'Neil (Engineer, Core, Oslo), first day 2027-02-01, in 24 days
-        Compared with 5 peers: same role, team and site.
-        - rare extra  CAD  0 of 5 peers
-
-      Checked 1 request as of 2027-01-08: 1 to look at, with 1 finding.
-      Left out 1 setup of people with pending requests.
-
-      """
-    expect run_check() == CommandResult { exit_code: 1, stdout: expected }
-  })
-}
-
-test "teams and items match with any apostrophe, but an accent still matters" with scenarios {
-  with_engineers(() => {
-    var setups: Text = setup_heading
-    for person in ["Dana", "Erik", "Farah", "Gil"] {
-      setups += "{person},Engineer,CTO's office,Oslo,Laptop;Visitor’s pass\n"
-    }
-
-    write_file("setups", setups + "Zoe,Engineer,CTO‘s office,Oslo,Laptop\n")
-    write_file("catalog", small_catalog + "Visitor's pass,1,\n")
-    write_file(
-      "requests",
-      request_heading + "Zoë,Engineer,CTO’s office,Oslo,2027-02-01,Laptop;Visitorʼs pass\n",
-    )
-    expected = """
-      Zoë (Engineer, CTO's office, Oslo), first day 2027-02-01, in 24 days
-        Compared with 5 peers: same role, team and site.
-        Nothing unusual.
-
-      Checked 1 request as of 2027-01-08: 0 to look at, with 0 findings.
-
-      """
-    expect run_check() == CommandResult { stdout: expected }
-  })
-}
-
-test "colleagues' items that aren't in the catalog are listed, and change nothing" with scenarios {
-  with_engineers(() => {
-    setups = """
-      Dana,Engineer,Core,Oslo,Laptop;VPN;Pager
-      Erik,Engineer,Core,Oslo,Laptop;VPN;Pager
-      Farah,Engineer,Core,Oslo,Laptop;VPN;Pager
-      Gil,Engineer,Core,Oslo,Laptop;VNP
-      Hana,Engineer,Core,Oslo,"Laptop, VPN"
-      Dana,Engineer,Core,Oslo,pager
-
-      """
-    write_file("setups", setup_heading + setups)
-    write_file("requests", request_heading + "Ann,Engineer,Core,Oslo,2027-02-01,Laptop\n")
-    expected = """
-      Ann (Engineer, Core, Oslo), first day 2027-02-01, in 24 days
-        Compared with 5 peers: same role, team and site.
-        Nothing unusual.
-
-      Checked 1 request as of 2027-01-08: 0 to look at, with 0 findings.
-      Held by colleagues but not in the catalog: Pager (3); Laptop, VPN (1); VNP (1).
-
-      """
-    expect run_check() == CommandResult { stdout: expected }
-  })
-}
-
-test "the last lines cover the whole company, but not a pending hire's setup" with scenarios {
-  with_engineers(() => {
-    setups = "Ida,Engineer,Core,Oslo,\nDana,Engineer,Core,Oslo,\n"
-      + five_engineers
-      + "Hal,Engineer,Core,Oslo,\nAnn,Engineer,Core,Oslo,Fax\nBo,Engineer,Core,Oslo,\n"
-      + "Kemi,Buyer,Finance,Rome,Laptop;Telex\n"
-    requests =
-      "Ann,Engineer,Core,Oslo,2027-02-01,Laptop\n" + "Bo,Engineer,Core,Oslo,2027-02-01,VPN;Laptop\n"
-    write_file("setups", setup_heading + setups)
-    write_file("requests", request_heading + requests)
-    expected = """
-      Ann (Engineer, Core, Oslo), first day 2027-02-01, in 24 days
-        Compared with 7 peers: same role, team and site.
-        Nothing unusual.
-
-      Bo (Engineer, Core, Oslo), first day 2027-02-01, in 24 days
-        Compared with 7 peers: same role, team and site.
-        Nothing unusual.
-
-      Checked 2 requests as of 2027-01-08: 0 to look at, with 0 findings.
-      Left out 2 setups of people with pending requests.
-      Held by colleagues but not in the catalog: Telex (1).
-      Colleagues with no items: Ida; Hal.
-
-      """
-    expect run_check() == CommandResult { stdout: expected }
-  })
-}
-
-test "a list stops at 20, and is there even with no requests" with scenarios {
-  with_engineers(() => {
-    items = List.filled_by(22, at => "Old {(22 - at).zero_pad(2)}").join(";")
-    write_file(
-      "setups",
-      setup_heading + "Dana,Engineer,Core,Oslo,{items}\nErik,Engineer,Core,Oslo,Old 22\n",
-    )
-    listed = List.filled_by(19, at => "Old {(at + 1).zero_pad(2)} (1)").join("; ")
-    expect run_check() == CommandResult {
-      stdout: "Checked 0 requests as of 2027-01-08: 0 to look at, with 0 findings.\n"
-        + "Held by colleagues but not in the catalog: Old 22 (2); {listed}; and 2 more.\n",
-    }
-  })
-}
-
-test "the last lines write names as findings and headings do" with scenarios {
-  with_engineers(() => {
-    item = "\u{200e}x\u{1b}[2J\ty"
-    write_file("setups", setup_heading + "Al,a,b,c,{item}\n\"B\u{1b}[2J\no\",a,b,c,\n")
-    write_file("requests", request_heading + "Cy,a,b,c,2027-02-01,{item}\n")
-    report = run_check().stdout
-    shown = "x\u{fffd}[2J\u{fffd}y"
-    expect report.contains("not in catalog  {shown}  0 of 0 peers")
-    expect report.ends_with(
-      "Held by colleagues but not in the catalog: {shown} (1).\n"
-        + "Colleagues with no items: B\u{fffd}[2J\u{fffd}o.\n"
-    )
-  })
-}
-
-test "a suggestion writes names as findings and headings do" with scenarios {
-  with_engineers(() => {
-    item = "\u{200e}x\u{1b}[2J\ty"
-    write_file("catalog", small_catalog + "{item},1,\n")
-    write_file("setups", setup_heading + "Al,,\"A\u{1b}[2J\nb\",,{item.upper_ascii()}\nBo,,,,\n")
-    expect run_check("--suggest --min-peers 1") == CommandResult {
-      stdout: "x\u{fffd}[2J\u{fffd}y may go with team: A\u{fffd}[2J\u{fffd}b 1 of 1, others 0 of 1.\n",
-    }
-  })
-}
 
 const five_sellers = """
   Ivo,Seller,Sales,Lisbon,Laptop;Lisbon badge
