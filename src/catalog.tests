@@ -1,11 +1,11 @@
-const heading = "item,delivery_days,prerequisites\n"
+import ./samples { catalog_heading, marked_catalog_heading }
 
 // A diamond, listed from the top down.
 const diamond = "cad,3,vpn;gpu\nvpn,1,laptop\ngpu,10,laptop\nlaptop,5,\nbadge,0,\n"
 
 fn leads(rows: Str) -> List<Text> {
   var names = Names()
-  catalog = read_catalog(heading + rows, edit names)
+  catalog = read_catalog(catalog_heading + rows, edit names)
   catalog.entries.map((item, entry) => "{names.spelling(item)} {entry.lead_days}").sorted()
 }
 
@@ -16,7 +16,7 @@ test "an item waits for its slowest prerequisite" {
 
 test "prerequisites are followed all the way down" {
   var names = Names()
-  catalog = read_catalog(heading + diamond, edit names)
+  catalog = read_catalog(catalog_heading + diamond, edit names)
   cad = names.intern(:item, "cad") else panic("it isn't blank")
   expect catalog.with_prerequisites(Set.of([cad])).map(item => names.spelling(item)).join(" ")
     == "cad vpn gpu laptop"
@@ -66,8 +66,6 @@ test "a delivery time has to fit the calendar" {
   }
 }
 
-const marked_heading = "item,delivery_days,prerequisites,goes_with\n"
-
 fn marks(text: Str) -> List<Text> {
   var names = Names()
   catalog = read_catalog(text, edit names)
@@ -78,36 +76,36 @@ test "a mark is the words in its cell, in any order and however often" (words: L
   cell = words.map(word => word.name).join(each(";", "\n", " ;; ", "\r\n"))
   listed = ["role", "team", "site"].filter(word => cell.contains(word))
   expected = if listed.is_empty() { "everyone" } else { listed.join("_") }
-  expect marks(marked_heading + "key,1,,\"{cell}\"\n") == ["key {expected}"]
+  expect marks(marked_catalog_heading + "key,1,,\"{cell}\"\n") == ["key {expected}"]
 }
 
 test "the column and its words are matched as other names are" {
   cell = each(" Site ; ROLE;site;", "r\u{200b}ole;\u{a0}SİTE;\u{200b}")
-  expect marks("Goes With,{heading}{cell},key,1,\n") == ["key role_site"]
+  expect marks("Goes With,{catalog_heading}{cell},key,1,\n") == ["key role_site"]
 }
 
 test "an item is unmarked if there's no such column" {
-  expect marks(heading + "key,1,\n") == ["key everyone"]
+  expect marks(catalog_heading + "key,1,\n") == ["key everyone"]
 }
 
 test "prerequisites don't pass marks on" {
-  expect marks(marked_heading + "locker,1,badge,\nbadge,1,photo,site\nphoto,1,,\n")
+  expect marks(marked_catalog_heading + "locker,1,badge,\nbadge,1,photo,site\nphoto,1,,\n")
     == ["badge site", "locker everyone", "photo everyone"]
 }
 
 test "a mark doesn't decide how an item is spelled" {
-  expect marks(marked_heading + "badge,1,,site\nSITE,1,,\n") == ["SITE everyone", "badge site"]
+  expect marks(marked_catalog_heading + "badge,1,,site\nSITE,1,,\n")
+    == ["SITE everyone", "badge site"]
 }
 
 test "any other word, or a second column of marks, is refused" {
   word = each("Oslo", "sites", "role site", "site;person", "everyone", "role_team", "-")
-  expect marks(marked_heading + "badge,1,,site\nkey,1,,{word}\n") fails Mistake {
+  expect marks(marked_catalog_heading + "badge,1,,site\nkey,1,,{word}\n") fails Mistake {
     line: 3,
     message: "goes_with can only list role, team and site, separated by semicolons",
   }
 
-  expect marks("\nGoes with," + marked_heading + each("", "site,key,1,,site\n")) fails Mistake {
-    line: 2,
-    message: "two columns are named goes_with",
-  }
+  expect marks(
+    "\nGoes with," + marked_catalog_heading + each("", "site,key,1,,site\n")
+  ) fails Mistake { line: 2, message: "two columns are named goes_with" }
 }

@@ -2,6 +2,7 @@
 import ./names { Names }
 import ./review { Policy }
 import ./catalog
+import ./samples { catalog_heading, marked_catalog_heading, request_heading, setup_heading }
 
 // There are few values of everything, so that people often match. The last item isn't catalogued.
 // The items are in alphabetical order, but only if case is ignored.
@@ -362,7 +363,7 @@ fn csv_text(heading: Str, people: [(Text, Person)]) -> Text {
 fn World.report(self, site: Label? = none) -> Text { report_on(@desk(site)) }
 
 fn World.desk(self, site: Label? = none) -> Desk {
-  var items = "item,delivery_days,prerequisites,goes_with\n"
+  var items: Text = marked_catalog_heading
   for item, listing in @listings {
     mark = @goes_with(item).map(at => label_names[at]).join(";")
     items += "{item_names[item]},{listing.days},{item_cell(@needs(item))},{mark}\n"
@@ -469,7 +470,7 @@ test "the last lines are in order, and account for all that they leave out" (
   // written in any order, and there are about 20 or else just a few.
   count = each(spread, 19 + spread)
   written = List.filled_by(count, at => at).sorted_by(at => ranks[at])
-  var setups = "person,role,team,site,items\n"
+  var setups: Text = setup_heading
   for at in written {
     setups += "{letters[at]},,,,\n"
     for holder in 0..=holders[at] { setups += "p{holder},,,,Dock;{letters[at]}\n" }
@@ -482,8 +483,8 @@ test "the last lines are in order, and account for all that they leave out" (
     }
   }
 
-  items = "item,delivery_days,prerequisites\nDock,1,\n"
-  desk = desk_for(items, setups, "person,role,team,site,first_day,items\n", review.default_policy)
+  items = catalog_heading + "Dock,1,\n"
+  desk = desk_for(items, setups, request_heading, review.default_policy)
   expect report_on(desk)
     == "Checked 0 requests as of {date(0)}: 0 to look at, with 0 findings.\n"
       + last_lines(uncatalogued, written.map(at => letters[at]))

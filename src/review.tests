@@ -1,4 +1,5 @@
 import ./names { Names }
+import ./samples { request_heading, setup_heading }
 
 const catalog_text = """
   item,delivery_days,prerequisites
@@ -17,15 +18,13 @@ fn findings_for(
   policy: Policy = default_policy,
   first_day: Str = "2027-01-18",
 ) -> List<Text> {
-  var names = Names(), rows = "person,role,team,site,items\n"
+  var names = Names(), rows: Text = setup_heading
   for at, items in peer_items { rows += "peer {at},dev,web,Oslo,{items}\n" }
 
   items = catalog.read_catalog(catalog_text, edit names)
   setups = people.read_setups(rows, edit names)
-  requests = people.read_requests(
-    "person,role,team,site,first_day,items\nhire,dev,web,Oslo,{first_day},{asked}\n",
-    edit names,
-  )
+  requests =
+    people.read_requests(request_heading + "hire,dev,web,Oslo,{first_day},{asked}\n", edit names)
 
   today = time.Date.of(2027, 1, 8) else panic("that's a date")
   review = review_request(requests[0], Colleagues(setups, requests), items, policy, today)

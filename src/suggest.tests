@@ -1,12 +1,13 @@
 import ./people
+import ./samples { catalog_heading, setup_heading }
 
 // Each row of `staff` is a role, a team and a site, and then "key" or nothing. Returns the key's
 // best fit.
 fn fit_among(staff: Str, min_peers: Int = 2, common: Int = 80, rare: Int = 20) -> Text {
-  var names = Names(), rows = "person,role,team,site,items\n"
+  var names = Names(), rows: Text = setup_heading
   for at, row in staff.words().list() { rows += "p{at},{row}\n" }
 
-  items = catalog.read_catalog("item,delivery_days,prerequisites\nkey,1,\n", edit names)
+  items = catalog.read_catalog(catalog_heading + "key,1,\n", edit names)
   colleagues = Colleagues(people.read_setups(rows, edit names), [])
   policy = Policy { min_peers, common_percent: common, rare_percent: rare }
   [fit] = best_fits(colleagues, items, policy, names).values() else return "none"
