@@ -37,6 +37,27 @@ test "a request that can't be compared isn't called clear" {
   expect run_check(files, "--min-peers 12") == CommandResult { exit_code: 1, stdout: expected }
 }
 
+test "a hire who's like nobody is compared with the whole company" {
+  catalog = catalog_heading + "Laptop,3,\nVPN,1,Laptop\nDatabase,2,VPN\n"
+  requests = request_heading + "Bo,Chef,Food,Rome,2027-01-06,Database;Apron\n"
+  expected = """
+    Bo (Chef, Food, Rome), first day 2027-01-06, 2 days ago
+      Compared with 5 peers: whole company.
+      Widened from: same role, team and site (0); same role and team (0); same role and site (0); same role (0); same team and site (0); same team (0); same site (0).
+      - missing prerequisite  Laptop    5 of 5 peers  needed by VPN; if added, arrives 2027-01-11, 5 days late
+      - missing prerequisite  VPN       5 of 5 peers  needed by Database; if added, arrives 2027-01-12, 6 days late (waits 3 days for Laptop)
+      - rare extra            Apron     0 of 5 peers
+      - rare extra            Database  0 of 5 peers
+      - late                  Database  0 of 5 peers  arrives 2027-01-14, 8 days late (waits 4 days for VPN)
+      - not in catalog        Apron     0 of 5 peers  delivery time unknown
+
+    Checked 1 request as of 2027-01-08: 1 to look at, with 6 findings.
+
+    """
+  expect run_check(Files { ..one_site, catalog, requests })
+    == CommandResult { exit_code: 1, stdout: expected }
+}
+
 test "hires with the same oddity don't vouch for each other, even if they're in the setups" {
   var requests: Text = request_heading, setups: Text = setup_heading
   for n in 0..5 {
@@ -82,6 +103,29 @@ test "each threshold follows its option" {
   expect not run_check(example, "--rare 59").stdout.contains(phone)
 }
 
+test "two of three peers are enough for 66 percent, and one is too many for 33" {
+  files = Files {
+    catalog: catalog_heading + "Laptop,0,\nDock,1,\nchat,0,\n",
+    setups: setup_heading
+      + "Dana,Engineer,Core,Oslo,Laptop;chat;Dock\n"
+      + "Erik,Engineer,Core,Oslo,chat;Dock\n"
+      + "Farah,Engineer,Core,Oslo,Dock\n",
+    requests: request_heading + "Ann,Engineer,Core,Oslo,2027-01-08,Laptop\n",
+  }
+
+  expected = """
+    Ann (Engineer, Core, Oslo), first day 2027-01-08, today
+      Compared with 3 peers: same role, team and site.
+      - probable omission  chat  2 of 3 peers  if added, arrives 2027-01-08
+      - probable omission  Dock  3 of 3 peers  if added, arrives 2027-01-09, 1 day late
+
+    Checked 1 request as of 2027-01-08: 1 to look at, with 2 findings.
+
+    """
+  expect run_check(files, "--min-peers 3 --common 66 --rare 33")
+    == CommandResult { exit_code: 1, stdout: expected }
+}
+
 test "thresholds that make no sense are refused" {
   options = each("--min-peers 0", "--common 101", "--rare -1", "--rare 80", "--common 0")
   outcome = run_check(example, options)
@@ -118,7 +162,27 @@ test "--help shows --site" {
   with_files(example, () => { expect run_command("--help").stdout.contains("--site NAME") })
 }
 
-// Files that can't be used
+// The files
+
+test "each file may have its own separator and layout" {
+  setups = "  \n" + one_site.setups.trim_suffix(";VPN\n") + "\nHANA,engineer,core,oslo,vpn\n"
+  files = Files {
+    catalog: "item|delivery_days|prerequisites\nLaptop|3|\nVPN|1|Laptop\n",
+    setups: setups.replace(",", "\t"),
+    requests: "\u{feff}Items;Person;Role;Team;Site;First day;-\r\n"
+      + "VPN;Ng, Al;Engineer;Core;Oslo;2027-01-18;rush\r\n;;;;;;\r\n",
+  }
+
+  expected = """
+    Ng, Al (Engineer, Core, Oslo), first day 2027-01-18, in 10 days
+      Compared with 5 peers: same role, team and site.
+      - missing prerequisite  Laptop  5 of 5 peers  needed by VPN; if added, arrives 2027-01-11
+
+    Checked 1 request as of 2027-01-08: 1 to look at, with 1 finding.
+
+    """
+  expect run_check(files) == CommandResult { exit_code: 1, stdout: expected }
+}
 
 test "bad input is refused, with the file's name and no report" {
   with_files(
@@ -159,4 +223,16 @@ test "items that spilled under a blank heading refuse the file" {
   catalog = "item,delivery_days,prerequisites,,goes_with\nCAD,2,Laptop,VPN,\n"
   expect run_check(Files { catalog, setups, requests })
     == refusal("catalog: line 2: column 4 {unheaded_message}")
+}
+
+test "a second column of marks refuses the catalog, however it's spelled" {
+  catalog =
+    "item,delivery_days,prerequisites,goes_with,Goes-With\nLaptop,3,,,\nVPN,1,Laptop,,site\n"
+  expect run_check(Files { ..one_site, catalog })
+    == refusal("catalog: line 1: two columns are named goes_with")
+}
+
+test "a row with only an invisible mark isn't skipped, though its person is blank" {
+  expect run_check(Files { ..one_site, setups: one_site.setups + "\u{200b},,,,\n" })
+    == refusal("setups: line 7: the person is blank")
 }

@@ -25,6 +25,19 @@ test "ditto marks refuse any of the three files, so that no row is lost" {
     == refusal("catalog: line 5: {joined_rows_message}")
 }
 
+test "a bare ditto mark or an inch mark is refused alone, but together they lose a row" {
+  ditto = "Bo,Engineer,Core,Oslo,2027-02-01,Laptop;VPN,\"\n"
+  inch = "Cy,Engineer,Core,Oslo,2027-01-09,Laptop,wants a 27\"\n"
+  expect run_check(Files {
+    ..one_site,
+    requests: noted_request_heading + each(ditto, inch),
+  }).exit_code == 2
+
+  // This is one of README.md's known limits.
+  both = run_check(Files { ..one_site, requests: noted_request_heading + ditto + inch })
+  expect both.exit_code == 0 and both.stdout.contains("Checked 1 request ")
+}
+
 test "lists and notes of several lines are read, and so are quoted ditto marks" {
   requests = noted_request_heading
     + "Ann,Engineer,Core,Oslo,2027-02-01,\"\nLaptop\nVPN\n\","

@@ -67,6 +67,40 @@ test "a name can't send escapes to the terminal" {
   expect report.starts_with("A\u{fffd}[2J\u{fffd}l (Chef") and not report.contains("\u{1b}")
 }
 
+test "a direction mark is left out of an item's name, but replaced in a person's" {
+  fax = "\u{200e}Fax\u{1b}[2J"
+  setups = one_site.setups + "Ivo,Seller,Sales,Rome,{fax}\n\u{200e}Jo\u{1b}[2J,Seller,Sales,Rome,\n"
+  requests =
+    request_heading + "\u{200e}Al\u{1b}[2J,Engineer,Core,Oslo,2027-02-01,Laptop;VPN;{fax}\n"
+  expected = """
+    \u{fffd}Al\u{fffd}[2J (Engineer, Core, Oslo), first day 2027-02-01, in 24 days
+      Compared with 5 peers: same role, team and site.
+      - rare extra      Fax\u{fffd}[2J  0 of 5 peers
+      - not in catalog  Fax\u{fffd}[2J  0 of 5 peers  delivery time unknown
+
+    Checked 1 request as of 2027-01-08: 1 to look at, with 2 findings.
+    Held by colleagues but not in the catalog: Fax\u{fffd}[2J (1).
+    Colleagues with no items: \u{fffd}Jo\u{fffd}[2J.
+
+    """
+  expect run_check(Files { ..one_site, setups, requests })
+    == CommandResult { exit_code: 1, stdout: expected }
+}
+
+test "spaces before an item's final direction mark go with it, but a tab doesn't" {
+  mark = each("\u{200e}", "\u{200f}", "\u{61c}")
+  setups = setup_heading + "Al,a,b,c,Fax  {mark};Telex\t{mark}\n"
+  expect run_check(Files { ..one_site, setups }).stdout.ends_with(": Fax (1); Telex\u{fffd} (1).\n")
+}
+
+test "the copy hint can't send escapes to the terminal" {
+  setups = one_site.setups + "\u{200e}Jo\u{1b}[2J,\"Sel\nler\",Sales,Rome,CAD\n"
+  requests = request_heading + "Al,Engineer,Core,Oslo,2027-02-01,CAD\n"
+  expect run_check(Files { ..one_site, setups, requests }).stdout.contains(
+    "  Possibly copied from \u{fffd}Jo\u{fffd}[2J (Sel\u{fffd}ler, Sales, Rome): 1 of 1 item in common.\n"
+  )
+}
+
 test "the last lines write names as findings and headings do" {
   item = "\u{200e}x\u{1b}[2J\ty"
   setups = setup_heading + "Al,a,b,c,{item}\n\"B\u{1b}[2J\no\",a,b,c,\n"

@@ -63,6 +63,19 @@ test "suggestions replace the report, and leave out pending hires and marked ite
   expect run_check(files, "--suggest") == CommandResult { stdout: expected }
 }
 
+test "a tie between two sites goes by name, whatever its case" {
+  files = Files {
+    catalog: catalog_heading + "Laptop,3,\nKey,1,\n",
+    setups: setup_heading
+      + "Dana,,,Bergen,Key\nErik,,,aarhus,Key\n"
+      + "Farah,,,,Laptop\nGil,,,,Laptop\nHana,,,,Laptop\nIvo,,,,Laptop\n",
+    requests: request_heading,
+  }
+
+  expect run_check(files, "--suggest --min-peers 1")
+    == CommandResult { stdout: "Key may go with site: aarhus 1 of 1, others 1 of 5.\n" }
+}
+
 test "it says so if there are no suggestions" {
   catalog = catalog_heading + "Laptop,3,\nOslo badge,2,\n"
   expect run_check(Files { ..two_sites, catalog }, "--suggest --min-peers 6")
