@@ -1,5 +1,6 @@
 // What each item needs first, how long it takes to arrive, and who it goes with.
 import graph
+import ./headings { Columns }
 import ./names { Name, Names, matching_key }
 import ./peers { Scope }
 import ./people { Facet }
@@ -145,6 +146,11 @@ pub fn Catalog.dependents(self, items: Set<Name>) -> Map<Name, List<Name>> {
   dependents
 }
 
+const columns = Columns {
+  required: ["item", "delivery_days", "prerequisites"],
+  optional: ["goes_with"],
+}
+
 // A row of the file, whose prerequisites may be in later rows.
 type Listing { line: Int, delivery_days: Days, prerequisites: List<Name>, mark: Scope }
 
@@ -177,7 +183,7 @@ fn from_listings(listings: Map<Name, Listing>, names: Names) -> Catalog {
 
 fn read_listings(text: Str, edit names: Names) -> Map<Name, Listing> {
   var listings = Map<Name, Listing>()
-  sheet.each_row(text, ["item", "delivery_days", "prerequisites"], ["goes_with"], row => {
+  sheet.each_row(text, columns, row => {
     item = row.required_name(edit names, :item)
     if row.cell("item").find_in(sheet.item_separators) is not none {
       fail row.mistake("an item's name can't have a semicolon or a line break")

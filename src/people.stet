@@ -1,5 +1,6 @@
 // Current setups and pending requests, and how they're read.
 import time
+import ./headings { Columns }
 import ./names { Name, Names }
 import ./sheet { Row }
 
@@ -22,6 +23,12 @@ pub data Setup { person: Name, profile: Profile, items: Set<Name> }
 
 pub data Request { setup: Setup, first_day: time.Date }
 
+const setup_columns = Columns { required: ["person", "role", "team", "site", "items"] }
+
+const request_columns = Columns {
+  required: ["person", "role", "team", "site", "first_day", "items"],
+}
+
 pub spec fn has_each_person_once(setups: [Setup]) -> Bool {
   setups.all_distinct(setup => setup.person)
 }
@@ -31,7 +38,7 @@ pub fn read_setups(text: Str, edit names: Names) -> List<Setup> {
   claim if succeeds { has_each_person_once(result) }
 
   var setups = Map<Name, Setup>()
-  sheet.each_row(text, ["person", "role", "team", "site", "items"], row => {
+  sheet.each_row(text, setup_columns, row => {
     invariant every person, kept in setups { kept.person == person }
 
     setup = read_setup(row, edit names)
@@ -50,7 +57,7 @@ pub fn read_requests(text: Str, edit names: Names) -> List<Request> {
   claim if succeeds { result.all_distinct(request => request.setup.person) }
 
   var requests = Map<Name, Request>()
-  sheet.each_row(text, ["person", "role", "team", "site", "first_day", "items"], row => {
+  sheet.each_row(text, request_columns, row => {
     invariant every person, kept in requests { kept.setup.person == person }
 
     setup = read_setup(row, edit names)

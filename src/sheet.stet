@@ -1,6 +1,7 @@
 // Reads the rows of a CSV file that a person keeps, and says where a mistake is.
 import csv
 import unicode
+import ./headings { Columns, Heading }
 import ./names { Name, NameKind, Names, matching_key }
 
 pub data Mistake { line: Int, message: Text }
@@ -9,35 +10,21 @@ pub data Mistake { line: Int, message: Text }
 pub const item_separators = ascii_set(";\r\n")
 const line_breaks = ascii_set("\r\n")
 
-// These don't matter in a heading.
-const joints = ascii_set(" -_")
-
 // Each is written as its `matching_key`.
 const ditto_marks: List<Text> = ["\"", "“", "”", "\u{3003}", "''"]
 
-pub type Row { reader: read csv.Reader, headings: [Text] }
+pub type Row { reader: read csv.Reader, headings: [Heading] }
 
-// Calls `handle` for each row below the headings that isn't blank. The file may have other columns
-// too, in any order, and may lack the optional ones.
-pub fn each_row(
-  text: Str,
-  columns: [Str],
-  optional_columns: [Str] = [],
-  handle: fn(Row) fails Mistake,
-) {
+// Calls `handle` for each row below the headings that isn't blank.
+pub fn each_row(text: Str, columns: Columns, handle: fn(Row) fails Mistake) {
   {
     separator = find_separator(text, columns)
     var reader = csv.reader(text, separator)
-    headings = read_headings(edit reader, separator, columns, optional_columns)
-    for column in optional_columns {
-      if headings.count(heading => heading == column) > 1 {
-        fail Mistake { line: reader.line, message: "two columns are named {column}" }
-      }
-    }
-
+    keys = if next_filled_row(edit reader, separator) { matching_keys(reader.row) } else { [] }
+    headings = columns.headings(keys, reader.line)
     while next_filled_row(edit reader, separator) {
       row = Row { reader, headings }
-      row.check_cells(columns, optional_columns)
+      row.check_cells(columns)
       handle(row)
     }
   } catch csv.ParseError(e) {
@@ -46,7 +33,7 @@ pub fn each_row(
 }
 
 // Refuses a row whose cells can't be taken as they stand.
-fn Row.check_cells(self, columns: [Str], optional_columns: [Str]) {
+fn Row.check_cells(self, columns: Columns) {
   if @reader.row.size != @headings.size {
     fail @mistake("a row has a different number of cells than the header")
   }
@@ -54,7 +41,7 @@ fn Row.check_cells(self, columns: [Str], optional_columns: [Str]) {
   keys = matching_keys(@reader.row)
 
   // Two files were joined. Skipping the row isn't safe, since their columns may differ.
-  if count_named(keys, columns) == columns.size {
+  if columns.count_named(keys) == columns.required.size {
     fail @mistake("these are headings again, and a file can only have one set")
   }
 
@@ -63,10 +50,8 @@ fn Row.check_cells(self, columns: [Str], optional_columns: [Str]) {
   }
 
   for at, heading in @headings {
-    if ditto_marks.has(keys[at]) and (columns.has(heading) or optional_columns.has(heading)) {
-      fail @mistake(
-        "the cell under {heading} is only a ditto mark, so write out what it stands for"
-      )
+    if heading is :column(column) and ditto_marks.has(keys[at]) {
+      fail @mistake("the cell under {column} is only a ditto mark, so write out what it stands for")
     }
   }
 }
@@ -105,76 +90,32 @@ fn looks_like_joined_rows(cell: [u8], separator: csv.Separator) -> Bool {
 
 // Such text may have spilled from the cell before it. Columns before the first heading don't count,
 // since exports put row numbers there.
-fn find_unheaded_text(keys: [Text], headings: [Text]) -> Int? {
-  first = try headings.find_where(heading => not heading.is_empty())
+fn find_unheaded_text(keys: [Text], headings: [Heading]) -> Int? {
+  first = try headings.find_where(heading => heading is not :blank)
   for at in first..headings.size {
-    if headings[at].is_empty() and not keys[at].is_empty() { return at }
+    if headings[at] is :blank and not keys[at].is_empty() { return at }
   }
 
   none
 }
 
-// Returns the column's own name for each heading that's read, and the matching key of any other. So
-// only a blank heading is empty.
-fn read_headings(
-  edit reader: csv.Reader,
-  separator: csv.Separator,
-  columns: [Str],
-  optional_columns: [Str],
-) -> List<Text> {
-  headings = if next_filled_row(edit reader, separator) {
-    matching_keys(reader.row).map(key => {
-      "{(columns + optional_columns).first_where(column => is_heading_of(key, column)) else key}"
-    })
-  } else {
-    []
-  }
-
-  for column in columns {
-    match headings.count(heading => heading == column) {
-      0 => fail Mistake { line: reader.line, message: "there's no column \"{column}\"" }
-      1 => {}
-      else => fail Mistake { line: reader.line, message: "two columns have the same name" }
-    }
-  }
-
-  headings
-}
-
-// Compares the two without their joints. It copies nothing, since it runs on every cell of a file.
-fn is_heading_of(key: [u8], column: [u8]) -> Bool {
-  var at = key.skip(0, joints)
-  for letter in column {
-    if joints.has(letter) { continue }
-    if key.get(at) != letter { return false }
-    at = key.skip(at + 1, joints)
-  }
-
-  at == key.size
-}
-
 // Returns the separator that reveals the most of these columns. Only the headings are looked at,
 // since the lines of a long list of items can pass for rows with another separator.
-fn find_separator(text: Str, columns: [Str]) -> csv.Separator {
+fn find_separator(text: Str, columns: Columns) -> csv.Separator {
   separators: [csv.Separator; 4] = [',', ';', '\t', '|']
   separators.max_by(separator => count_columns(text, separator, columns))
     else panic("there are separators")
 }
 
-fn count_columns(text: Str, separator: csv.Separator, columns: [Str]) -> Int {
+fn count_columns(text: Str, separator: csv.Separator, columns: Columns) -> Int {
   var reader = csv.reader(text, separator)
 
   // Quoted headings can't be read with the wrong separator. If none works, each_row says why.
   while (reader.next() catch _ { return -1 }) {
-    if not is_blank(reader.row) { return count_named(matching_keys(reader.row), columns) }
+    if not is_blank(reader.row) { return columns.count_named(matching_keys(reader.row)) }
   }
 
   0
-}
-
-// Returns how many of the columns have their heading among the keys of a row's cells.
-fn count_named(keys: [Text], columns: [Str]) -> Int {
-  columns.count(column => keys.any(key => is_heading_of(key, column)))
 }
 
 pub fn Row.line(self) -> Int { @reader.line }
@@ -182,12 +123,12 @@ pub fn Row.line(self) -> Int { @reader.line }
 pub fn Row.mistake(self, message: Str) -> Mistake { Mistake { line: @line(), message } }
 
 pub fn Row.cell(self, column: Str) -> Str {
-  @optional_cell(column) else panic("each_row was told of every column")
+  @optional_cell(column) else panic("the column is a required one")
 }
 
 // Returns none if the file has no such column.
 pub fn Row.optional_cell(self, column: Str) -> Str? {
-  at = try @headings.find_where(heading => heading == column)
+  at = try @headings.find_where(heading => heading is :column(name) and name == column)
   unicode.trim(@reader.row[at])
 }
 

@@ -6,7 +6,11 @@ const columns: [Str; 3] = ["person", "role", "items"]
 
 fn rows_in(text: Str) -> List<Text> {
   var rows = List<Text>()
-  each_row(text, columns, row => rows.push(columns.map(column => row.cell(column)).join(" ")))
+  each_row(
+    text,
+    Columns { required: columns },
+    row => rows.push(columns.map(column => row.cell(column)).join(" ")),
+  )
   rows
 }
 
@@ -131,9 +135,9 @@ test "columns that aren't used may share a heading" {
   expect setups_in("person,Note,role,team,site,items,Note\nAnn,x,a,b,c,vpn,y\n") == ["Ann: vpn"]
 }
 
-type Heading = blank | note | cost | role
+type AddedHeading = blank | note | cost | role
 
-test "only a needed column can't be repeated" (export: Export, added: List<Heading>) {
+test "only a needed column can't be repeated" (export: Export, added: List<AddedHeading>) {
   var text = ""
   for at, line in export.lines(",") {
     cells = added.map(heading => if heading is :blank {
@@ -185,7 +189,7 @@ fn Spelling.of(self, letters: Str) -> Text {
 
 fn days_and_marks(text: Str) -> List<Text> {
   var rows = List<Text>()
-  each_row(text, ["item", "first_day"], ["goes_with"], row => {
+  each_row(text, Columns { required: ["item", "first_day"], optional: ["goes_with"] }, row => {
     rows.push("{row.cell("first_day")} {row.optional_cell("goes_with") else "unmarked"}")
   })
 
