@@ -1,6 +1,10 @@
 // Reads the rows of a CSV file that a person keeps, and says where a mistake is.
+//
+// A heading or a cell is blank if its `matching_key` is empty, so it may hold spaces and invisible
+// marks. The test for skipping a row is stricter, and allows only spaces.
 import csv
 import unicode
+import ./ditto
 import ./headings { Columns, Heading }
 import ./names { Name, NameKind, Names, matching_key }
 
@@ -8,14 +12,10 @@ pub data Mistake { line: Int, message: Text }
 
 // Separates the items that are listed in one cell.
 pub const item_separators = ascii_set(";\r\n")
-const line_breaks = ascii_set("\r\n")
-
-// Each is written as its `matching_key`.
-const ditto_marks: List<Text> = ["\"", "“", "”", "\u{3003}", "''"]
 
 pub type Row { reader: read csv.Reader, headings: [Heading] }
 
-// Calls `handle` for each row below the headings that isn't blank.
+// Calls `handle` for each row below the headings that isn't skipped.
 pub fn each_row(text: Str, columns: Columns, handle: fn(Row) fails Mistake) {
   {
     separator = find_separator(text, columns)
@@ -32,6 +32,48 @@ pub fn each_row(text: Str, columns: Columns, handle: fn(Row) fails Mistake) {
   }
 }
 
+// Returns the separator that reveals the most of the required columns. Only the headings are looked
+// at, since the lines of a long list of items can pass for rows with another separator.
+fn find_separator(text: Str, columns: Columns) -> csv.Separator {
+  separators: [csv.Separator; 4] = [',', ';', '\t', '|']
+  separators.max_by(separator => count_columns(text, separator, columns))
+    else panic("there are separators")
+}
+
+fn count_columns(text: Str, separator: csv.Separator, columns: Columns) -> Int {
+  var reader = csv.reader(text, separator)
+
+  // Quoted headings can't be read with the wrong separator. If none works, each_row says why.
+  while (reader.next() catch _ { return -1 }) {
+    if not has_only_spaces(reader.row) { return columns.count_named(matching_keys(reader.row)) }
+  }
+
+  0
+}
+
+// Skips rows that have only spaces, and returns false if there's no other. csv.named_reader won't
+// do, since it takes a line of spaces for a short row, or for the headings.
+fn next_filled_row(edit reader: csv.Reader, separator: csv.Separator) -> Bool {
+  while reader.next() {
+    // This comes first, since rows that were joined can also pass for headings or for spaces.
+    if reader.row.any(cell => ditto.looks_like_joined_rows(cell, separator)) {
+      fail Mistake {
+        line: reader.line,
+        message: "a cell looks like rows joined by ditto marks, so write out what they stand for",
+      }
+    }
+
+    if not has_only_spaces(reader.row) { return true }
+  }
+
+  false
+}
+
+// An invisible mark isn't a space, so a row of blank cells that has one is still read.
+fn has_only_spaces(cells: [Text]) -> Bool { cells.all(cell => unicode.trim(cell).is_empty()) }
+
+fn matching_keys(cells: [Text]) -> List<Text> { cells.map(cell => matching_key(cell)) }
+
 // Refuses a row whose cells can't be taken as they stand.
 fn Row.check_cells(self, columns: Columns) {
   if @reader.row.size != @headings.size {
@@ -45,77 +87,33 @@ fn Row.check_cells(self, columns: Columns) {
     fail @mistake("these are headings again, and a file can only have one set")
   }
 
-  if find_unheaded_text(keys, @headings) is some(at) {
+  if @find_unheaded_text(keys) is some(at) {
     fail @mistake("column {at + 1} has text but no heading, so move the text or name the column")
   }
 
-  for at, heading in @headings {
-    if heading is :column(column) and ditto_marks.has(keys[at]) {
-      fail @mistake("the cell under {column} is only a ditto mark, so write out what it stands for")
-    }
+  if @column_with_ditto_mark(keys) is some(column) {
+    fail @mistake("the cell under {column} is only a ditto mark, so write out what it stands for")
   }
 }
 
-// Moves to the next row that isn't blank, or returns false if there's none. csv.named_reader won't
-// do, since it takes a line of spaces for a short row, or for the headings.
-fn next_filled_row(edit reader: csv.Reader, separator: csv.Separator) -> Bool {
-  while reader.next() {
-    // This comes first, since rows that were joined can also pass for headings or a blank row.
-    if reader.row.any(cell => looks_like_joined_rows(cell, separator)) {
-      fail Mistake {
-        line: reader.line,
-        message: "a cell looks like rows joined by ditto marks, so write out what they stand for",
-      }
-    }
-
-    if not is_blank(reader.row) { return true }
-  }
-
-  false
-}
-
-fn matching_keys(cells: [Text]) -> List<Text> { cells.map(cell => matching_key(cell)) }
-
-fn is_blank(cells: [Text]) -> Bool { cells.all(cell => unicode.trim(cell).is_empty()) }
-
-// CSV takes two ditto marks (") for the quotes around one cell. That cell holds the end of one row
-// and the start of another, so it begins and ends where the marks' own cells did.
-fn looks_like_joined_rows(cell: [u8], separator: csv.Separator) -> Bool {
-  if cell.is_empty() { return false }
-
-  [cell[0], cell[cell.size - 1]].all(end => end == separator or line_breaks.has(end))
-    and cell.has(separator)
-    and cell.find_in(line_breaks) is not none
-}
-
-// Such text may have spilled from the cell before it. Columns before the first heading don't count,
-// since exports put row numbers there.
-fn find_unheaded_text(keys: [Text], headings: [Heading]) -> Int? {
-  first = try headings.find_where(heading => heading is not :blank)
-  for at in first..headings.size {
-    if headings[at] is :blank and not keys[at].is_empty() { return at }
+// Finds a cell that isn't blank under a heading that is. It may have spilled from the cell before
+// it. Columns before the first heading don't count, since exports put row numbers there.
+fn Row.find_unheaded_text(self, keys: [Text]) -> Int? {
+  first = try @headings.find_where(heading => heading is not :blank)
+  for at in first..@headings.size {
+    if @headings[at] is :blank and not keys[at].is_empty() { return at }
   }
 
   none
 }
 
-// Returns the separator that reveals the most of these columns. Only the headings are looked at,
-// since the lines of a long list of items can pass for rows with another separator.
-fn find_separator(text: Str, columns: Columns) -> csv.Separator {
-  separators: [csv.Separator; 4] = [',', ';', '\t', '|']
-  separators.max_by(separator => count_columns(text, separator, columns))
-    else panic("there are separators")
-}
-
-fn count_columns(text: Str, separator: csv.Separator, columns: Columns) -> Int {
-  var reader = csv.reader(text, separator)
-
-  // Quoted headings can't be read with the wrong separator. If none works, each_row says why.
-  while (reader.next() catch _ { return -1 }) {
-    if not is_blank(reader.row) { return columns.count_named(matching_keys(reader.row)) }
+// A mark does no harm in a column that isn't read.
+fn Row.column_with_ditto_mark(self, keys: [Text]) -> Text? {
+  for at, heading in @headings {
+    if heading is :column(column) and ditto.is_lone_mark(keys[at]) { return column }
   }
 
-  0
+  none
 }
 
 pub fn Row.line(self) -> Int { @reader.line }
