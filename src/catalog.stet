@@ -2,7 +2,7 @@
 import graph
 import ./headings { Columns }
 import ./names { Name, Names, matching_key }
-import ./peers { Scope }
+import ./peers { Mark, unmarked }
 import ./people { Facet }
 import ./sheet { Mistake, Row }
 
@@ -10,16 +10,15 @@ import ./sheet { Mistake, Row }
 pub type Days = Int where 0 <= it <= 3_652_424
 
 // `lead_days` is the whole wait: the slowest prerequisite's, and then the item's own delivery.
-// `mark` is the widest group that the item may be judged in, which is everyone if it's unmarked.
-pub data Entry { delivery_days: Days, prerequisites: List<Name>, lead_days: Days, mark: Scope }
+pub data Entry { delivery_days: Days, prerequisites: List<Name>, lead_days: Days, mark: Mark }
 
 pub type Catalog {
   pub readonly entries: Map<Name, Entry> = Map(),
   // The marks that items have, so that a review only counts the groups that it needs.
-  pub readonly marks: Set<Scope> = Set.of([Scope.everyone]),
+  pub readonly marks: Set<Mark> = Set.of([unmarked]),
 }
   claim every _, entry in @entries { has_right_lead(entry, @entries) }
-  claim @marks.has(:everyone) and every _, entry in @entries { @marks.has(entry.mark) }
+  claim @marks.has(unmarked) and every _, entry in @entries { @marks.has(entry.mark) }
 
 // An item waits for every one of its prerequisites, and no longer than for the slowest.
 spec fn has_right_lead(entry: Entry, entries: Map<Name, Entry>) -> Bool {
@@ -35,7 +34,7 @@ spec fn Catalog.lists(
   item: Name,
   delivery_days: Days,
   prerequisites: [Name],
-  mark: Scope,
+  mark: Mark,
 ) -> Bool {
   @entries.get(item) is some(entry)
     and entry.delivery_days == delivery_days
@@ -52,7 +51,7 @@ pub fn Catalog.add(
   item: Name,
   delivery_days: Days,
   take prerequisites: List<Name>,
-  mark: Scope,
+  mark: Mark,
 ) -> Bool {
   require not @entries.has(item)
 
@@ -87,10 +86,10 @@ pub fn Catalog.prerequisites(self, item: Name) -> List<Name> {
 }
 
 // An item that isn't in the catalog is unmarked.
-pub fn Catalog.mark(self, item: Name) -> Scope {
-  claim if @entries.get(item) is some(entry) { result == entry.mark } else { result == :everyone }
+pub fn Catalog.mark(self, item: Name) -> Mark {
+  claim if @entries.get(item) is some(entry) { result == entry.mark } else { result == unmarked }
 
-  @entries.get(item)?.mark else :everyone
+  @entries.get(item)?.mark else unmarked
 }
 
 // The items have to be in the catalog, as every prerequisite is.
@@ -152,7 +151,7 @@ const columns = Columns {
 }
 
 // A row of the file, whose prerequisites may be in later rows.
-type Listing { line: Int, delivery_days: Days, prerequisites: List<Name>, mark: Scope }
+type Listing { line: Int, delivery_days: Days, prerequisites: List<Name>, mark: Mark }
 
 pub fn read_catalog(text: Str, edit names: Names) -> Catalog {
   from_listings(read_listings(text, edit names), names)
@@ -207,8 +206,8 @@ fn read_listings(text: Str, edit names: Names) -> Map<Name, Listing> {
   listings
 }
 
-fn read_mark(row: Row) -> Scope {
-  cell = row.optional_cell("goes_with") else return :everyone
+fn read_mark(row: Row) -> Mark {
+  cell = row.optional_cell("goes_with") else return unmarked
   var facets = List<Facet>()
   for typed in cell.split_in(sheet.item_separators) {
     word = matching_key(typed)
@@ -219,7 +218,7 @@ fn read_mark(row: Row) -> Scope {
     facets.push(facet)
   }
 
-  Scope.sharing(facets)
+  Mark { role: facets.has(:role), team: facets.has(:team), site: facets.has(:site) }
 }
 
 fn parse_days(text: Str) -> Days? { Days.of(try text.to_int()) }

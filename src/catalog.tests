@@ -66,16 +66,22 @@ test "a delivery time has to fit the calendar" {
   }
 }
 
+fn describe(mark: Mark) -> Text {
+  words =
+    [(mark.role, "role"), (mark.team, "team"), (mark.site, "site")].filter(((is_set, _)) => is_set)
+  if words.is_empty() { "unmarked" } else { words.map(((_, word)) => word).join("_") }
+}
+
 fn marks(text: Str) -> List<Text> {
   var names = Names()
   catalog = read_catalog(text, edit names)
-  catalog.entries.map((item, entry) => "{names.spelling(item)} {entry.mark.name}").sorted()
+  catalog.entries.map((item, entry) => "{names.spelling(item)} {describe(entry.mark)}").sorted()
 }
 
 test "a mark is the words in its cell, in any order and however often" (words: List<Facet>) {
   cell = words.map(word => word.name).join(each(";", "\n", " ;; ", "\r\n"))
   listed = ["role", "team", "site"].filter(word => cell.contains(word))
-  expected = if listed.is_empty() { "everyone" } else { listed.join("_") }
+  expected = if listed.is_empty() { "unmarked" } else { listed.join("_") }
   expect marks(marked_catalog_heading + "key,1,,\"{cell}\"\n") == ["key {expected}"]
 }
 
@@ -85,17 +91,17 @@ test "the column and its words are matched as other names are" {
 }
 
 test "an item is unmarked if there's no such column" {
-  expect marks(catalog_heading + "key,1,\n") == ["key everyone"]
+  expect marks(catalog_heading + "key,1,\n") == ["key unmarked"]
 }
 
 test "prerequisites don't pass marks on" {
   expect marks(marked_catalog_heading + "locker,1,badge,\nbadge,1,photo,site\nphoto,1,,\n")
-    == ["badge site", "locker everyone", "photo everyone"]
+    == ["badge site", "locker unmarked", "photo unmarked"]
 }
 
 test "a mark doesn't decide how an item is spelled" {
   expect marks(marked_catalog_heading + "badge,1,,site\nSITE,1,,\n")
-    == ["SITE everyone", "badge site"]
+    == ["SITE unmarked", "badge site"]
 }
 
 test "any other word, or a second column of marks, is refused" {

@@ -40,19 +40,6 @@ pub spec fn belongs(scope: Scope, hire: Profile, other: Profile) -> Bool {
   }
 }
 
-// Returns the group of those who share these facets, and needn't share any other.
-pub fn Scope.sharing(facets: [Facet]) -> Scope {
-  wanted = (facets.has(:role), facets.has(:team), facets.has(:site))
-  Scope.all.first_where(scope => (scope.same_role, scope.same_team, scope.same_site) == wanted)
-    else panic("there's a group for every combination")
-}
-
-fn Scope.is_within(self, wider: Scope) -> Bool {
-  (@same_role or not wider.same_role)
-    and (@same_team or not wider.same_team)
-    and (@same_site or not wider.same_site)
-}
-
 // Two blanks don't match, since they say nothing about how alike two people are.
 fn is_shared(ours: Name?, theirs: Name?) -> Bool { ours is not none and ours == theirs }
 
@@ -62,6 +49,21 @@ pub fn Scope.includes(self, hire: Profile, other: Profile) -> Bool {
   (not @same_role or is_shared(hire.role, other.role))
     and (not @same_team or is_shared(hire.team, other.team))
     and (not @same_site or is_shared(hire.site, other.site))
+}
+
+// What an item goes with, and so what its peers have to share with the new hire.
+pub data Mark { role: Bool, team: Bool, site: Bool }
+
+pub const unmarked = Mark { role: false, team: false, site: false }
+
+fn Mark.allows(self, scope: Scope) -> Bool {
+  (scope.same_role or not @role)
+    and (scope.same_team or not @team)
+    and (scope.same_site or not @site)
+}
+
+fn Mark.widest_scope(self) -> Scope {
+  Scope.all.last_where(scope => @allows(scope)) else panic("every mark allows the closest group")
 }
 
 // Widening never loses someone with the hire's own role, team and site.
@@ -117,51 +119,59 @@ pub fn Colleagues.count_in(self, scope: Scope, hire: Profile) -> Size {
   @setups.count(setup => scope.includes(hire, setup.profile))
 }
 
-// The groups whose names include everything in a mark, from the closest to the widest.
-spec fn allowed_groups(mark: Scope) -> [Scope] {
-  match mark {
-    :role_team_site => [:role_team_site]
-    :role_team => [:role_team_site, :role_team]
-    :role_site => [:role_team_site, :role_site]
-    :role => [:role_team_site, :role_team, :role_site, :role]
-    :team_site => [:role_team_site, :team_site]
-    :team => [:role_team_site, :role_team, :team_site, :team]
-    :site => [:role_team_site, :role_site, :team_site, :site]
-    :everyone => Scope.all
+// The groups whose names include everything in a mark, from the closest to the widest. Like
+// `belongs`, this is kept apart from the code that it judges.
+spec fn allowed_groups(mark: Mark) -> [Scope] {
+  match (mark.role, mark.team, mark.site) {
+    (true, true, true) => [:role_team_site]
+    (true, true, false) => [:role_team_site, :role_team]
+    (true, false, true) => [:role_team_site, :role_site]
+    (true, false, false) => [:role_team_site, :role_team, :role_site, :role]
+    (false, true, true) => [:role_team_site, :team_site]
+    (false, true, false) => [:role_team_site, :role_team, :team_site, :team]
+    (false, false, true) => [:role_team_site, :role_site, :team_site, :site]
+    (false, false, false) => Scope.all
   }
+}
+
+// The group of all who share what an item goes with.
+pub spec fn widest_group(mark: Mark) -> Scope {
+  allowed = allowed_groups(mark)
+  allowed[allowed.size - 1]
 }
 
 // The group for an item with this mark. Nobody is compared if the whole company is too small.
-pub spec fn group_for(setups: [Setup], mark: Scope, hire: Profile, min_peers: Int) -> Scope? {
+pub spec fn group_for(setups: [Setup], mark: Mark, hire: Profile, min_peers: Int) -> Scope? {
   if setups.size < min_peers { return none }
 
-  allowed_groups(mark).first_where(scope => group_size(setups, scope, hire) >= min_peers) else mark
+  allowed_groups(mark).first_where(scope => group_size(setups, scope, hire) >= min_peers)
+    else widest_group(mark)
 }
 
-pub proof fn group_is_within_mark(setups: [Setup], mark: Scope, hire: Profile, min_peers: Int) {
+pub proof fn group_is_within_mark(setups: [Setup], mark: Mark, hire: Profile, min_peers: Int) {
   claim if group_for(setups, mark, hire, min_peers) is some(chosen) {
-    group_size(setups, chosen, hire) <= group_size(setups, mark, hire)
+    group_size(setups, chosen, hire) <= group_size(setups, widest_group(mark), hire)
   }
 }
 
-// Returns the closest group within the mark that's large enough, or else the widest. With no mark,
-// that's the request's own group. Returns none if even the whole company is too small.
+// Returns the closest group that the mark allows and that's large enough, or else the widest. With
+// no mark, that's the request's own group. Returns none if even the whole company is too small.
 pub fn Colleagues.closest_scope(
   self,
   hire: Profile,
   min_peers: MinPeers,
-  mark: Scope = :everyone,
+  mark: Mark = unmarked,
 ) -> Scope? {
   claim result == group_for(@setups, mark, hire, min_peers)
   claim (result is none) == (@setups.size < min_peers)
-  claim if mark is :everyone and result is some(chosen) {
+  claim if mark == unmarked and result is some(chosen) {
     group_size(@setups, chosen, hire) >= min_peers and every scope: Scope {
       if Int(scope) < Int(chosen) { group_size(@setups, scope, hire) < min_peers }
     }
   }
 
   // Nobody is compared with people in other jobs while enough colleagues have the same job.
-  claim if mark is :everyone and group_size(@setups, :role, hire) >= min_peers {
+  claim if mark == unmarked and group_size(@setups, :role, hire) >= min_peers {
     result is some(chosen) and every setup in @setups {
       if belongs(chosen, hire, setup.profile) { setup.profile.role == hire.role }
     }
@@ -170,17 +180,17 @@ pub fn Colleagues.closest_scope(
   // However few people share what an item goes with, nobody else is brought in.
   claim if result is some(chosen) {
     every other: Profile {
-      if belongs(chosen, hire, other) { belongs(mark, hire, other) }
+      if belongs(chosen, hire, other) { belongs(widest_group(mark), hire, other) }
     }
   }
 
   if @setups.size < min_peers { return none }
 
   for scope in Scope.all {
-    if scope.is_within(mark) and @count_in(scope, hire) >= min_peers { return scope }
+    if mark.allows(scope) and @count_in(scope, hire) >= min_peers { return scope }
   }
 
-  mark
+  mark.widest_scope()
 }
 
 // How many people were compared, and how many of them have each item.
@@ -267,7 +277,7 @@ fn Tally.add(edit self, peer: Setup) {
 
 // Who one hire's items are judged among: the group for each mark, and each of those groups' tally.
 // It's empty if nobody is compared.
-pub type Groups { scopes: Map<Scope, Scope>, tallies: Map<Scope, Tally> }
+pub type Groups { scopes: Map<Mark, Scope>, tallies: Map<Scope, Tally> }
   claim every _, scope in @scopes { @tallies.has(scope) }
 
 // How many people in a group have an item. `scope` is none if nobody was compared.
@@ -283,14 +293,14 @@ pub spec fn Count.is_exact(self, setups: [Setup], hire: Profile, item: Name) -> 
   }
 }
 
-pub fn Colleagues.groups(self, hire: Profile, min_peers: MinPeers, marks: Set<Scope>) -> Groups {
+pub fn Colleagues.groups(self, hire: Profile, min_peers: MinPeers, marks: Set<Mark>) -> Groups {
   claim every mark in marks {
-    result.scope(mark) == group_for(@setups, mark, hire, min_peers)
+    result.scope_for(mark) == group_for(@setups, mark, hire, min_peers)
   }
 
   claim every scope, tally in result.tallies { tally.is_exact(@setups, scope, hire) }
 
-  var scopes = Map<Scope, Scope>(), tallies = Map<Scope, Tally>()
+  var scopes = Map<Mark, Scope>(), tallies = Map<Scope, Tally>()
   for mark in marks {
     scope = @closest_scope(hire, min_peers, mark) else continue
     scopes[mark] = scope
@@ -300,21 +310,24 @@ pub fn Colleagues.groups(self, hire: Profile, min_peers: MinPeers, marks: Set<Sc
   Groups { scopes, tallies }
 }
 
-pub fn Groups.scope(self, mark: Scope) -> Scope? { @scopes.get(mark) }
+fn Groups.scope_for(self, mark: Mark) -> Scope? { @scopes.get(mark) }
 
-pub fn Groups.size(self, mark: Scope) -> Size {
-  if @scope(mark) is some(scope) { @tallies[scope].compared } else { 0 }
+// The request's own group is the one that its unmarked items are judged in.
+pub fn Groups.request_scope(self) -> Scope? { @scope_for(unmarked) }
+
+pub fn Groups.request_group_size(self) -> Size {
+  if @request_scope() is some(scope) { @tallies[scope].compared } else { 0 }
 }
 
-pub fn Groups.count(self, mark: Scope, item: Name) -> Count {
-  scope = @scope(mark) else return Count { scope: none, holders: 0, compared: 0 }
+pub fn Groups.count(self, mark: Mark, item: Name) -> Count {
+  scope = @scope_for(mark) else return Count { scope: none, holders: 0, compared: 0 }
   tally = @tallies[scope]
   Count { scope, holders: tally.holders_of(item), compared: tally.compared }
 }
 
 // Returns the items that anyone in any of the groups has.
 pub fn Groups.held_items(self) -> Set<Name> {
-  claim every mark: Scope, item: Name {
+  claim every mark: Mark, item: Name {
     if @count(mark, item).holders > 0 { result.has(item) }
   }
 

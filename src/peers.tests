@@ -33,9 +33,10 @@ test "each group is chosen when it's the closest one with enough people" {
 }
 
 test "an item that goes with the site is judged in group 1, 3, 5 or 7" {
+  mark = Mark { ..unmarked, site: true }
   numbers = List.filled_by(ladder.size, at => {
     colleagues = colleagues_with(ladder[at..].map(step => step.0))
-    colleagues.closest_scope(profile(1, 1, 1), 1, :site).map(scope => Int(scope) + 1) else 0
+    colleagues.closest_scope(profile(1, 1, 1), 1, mark).map(scope => Int(scope) + 1) else 0
   })
 
   expect numbers == [1, 3, 3, 5, 5, 7, 7, 7]
@@ -43,8 +44,9 @@ test "an item that goes with the site is judged in group 1, 3, 5 or 7" {
 
 test "a marked item's group stops widening at its mark, however small it is" {
   colleagues = colleagues_with(ladder.map(step => step.0))
-  mark = each(Scope.all)
-  expect colleagues.closest_scope(profile(1, 1, 1), 8, mark) == mark
+  widest = each(Scope.all)
+  mark = Mark { role: widest.same_role, team: widest.same_team, site: widest.same_site }
+  expect colleagues.closest_scope(profile(1, 1, 1), 8, mark) == widest
   expect colleagues.closest_scope(profile(1, 1, 1), 9, mark) is none
 }
 

@@ -2,7 +2,10 @@
 import time
 import ./catalog { Catalog }
 import ./names { Name }
-import ./peers { Colleagues, Count, Groups, MinPeers, Scope, belongs, group_size, holder_count }
+import ./peers {
+  Colleagues, Count, Groups, MinPeers, Scope, belongs, group_size, holder_count, unmarked,
+  widest_group,
+}
 import ./people { Profile, Request, Setup }
 
 pub type Percent = Int where 0 <= it <= 100
@@ -93,23 +96,23 @@ pub fn review_request(
   }
 
   claim every item: Name {
-    if items.mark(item) is :everyone {
-      item_group(staff, hire, items, policy, item) == result.scope
-    }
+    if items.mark(item) == unmarked { item_group(staff, hire, items, policy, item) == result.scope }
   }
 
   // Nobody is counted who doesn't share what the item goes with.
   claim every finding in result.findings {
     if finding.scope is some(scope) {
       every other: Profile {
-        if belongs(scope, hire, other) { belongs(items.mark(finding.item), hire, other) }
+        if belongs(scope, hire, other) {
+          belongs(widest_group(items.mark(finding.item)), hire, other)
+        }
       }
     }
   }
 
   // A requested item never passes in silence for want of colleagues who share what it goes with.
   claim every item in asked {
-    if group_size(staff, items.mark(item), hire) < policy.min_peers {
+    if group_size(staff, widest_group(items.mark(item)), hire) < policy.min_peers {
       result.scope is none or reports(result.findings, :too_few_peers, item)
     }
   } by {
@@ -128,7 +131,7 @@ pub fn review_request(
       if item_group(staff, hire, items, policy, item) is some(scope)
           and holder_count(staff, scope, hire, item) <= 1 {
         reports(result.findings, :rare_extra, item)
-          or (items.mark(item) is not :everyone and reports(result.findings, :too_few_peers, item))
+          or (items.mark(item) != unmarked and reports(result.findings, :too_few_peers, item))
       }
     }
   }
@@ -207,7 +210,7 @@ pub fn review_request(
     reports(findings, kind, item) == evidence.supports(kind, item, evidence.count(item))
   }
 
-  Review { scope: groups.scope(:everyone), compared: groups.size(:everyone), findings }
+  Review { scope: groups.request_scope(), compared: groups.request_group_size(), findings }
 }
 
 // All that a request is judged by. `needed` is the requested items with their prerequisites.

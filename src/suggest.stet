@@ -1,7 +1,7 @@
 // Finds the role, team or site that an unmarked item seems to go with.
 import ./catalog { Catalog }
 import ./names { Name, Names, matching_key }
-import ./peers { Colleagues, Tally, is_in }
+import ./peers { Colleagues, Tally, is_in, unmarked }
 import ./people { Facet, Setup }
 import ./review { Policy }
 
@@ -64,9 +64,9 @@ fn Fit.tie_order(self, names: Names) -> (Int, Text) {
 }
 
 fn is_unmarked(items: Catalog, item: Name) -> Bool {
-  claim result == (items.entries.get(item) is some(entry) and entry.mark is :everyone)
+  claim result == (items.entries.get(item) is some(entry) and entry.mark == unmarked)
 
-  items.entries.has(item) and items.mark(item) is :everyone
+  items.entries.has(item) and items.mark(item) == unmarked
 }
 
 // What may be suggested for an item.
