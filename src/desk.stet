@@ -25,7 +25,7 @@ pub type Desk {
 
 pub fn Desk.new(
   take names: Names,
-  take items: Catalog,
+  take catalog: Catalog,
   take setups: List<Setup>,
   take requests: List<Request>,
   policy: Policy,
@@ -41,13 +41,13 @@ pub fn Desk.new(
   )
   claim result.left_out == (old setups).count(setup => peers.is_pending(setup.person, old requests))
   claim identical(result.requests, old requests)
-  claim identical(result.catalog, old items) and identical(result.names, old names)
+  claim identical(result.catalog, old catalog) and identical(result.names, old names)
   claim result.policy == policy and result.today == today and result.site == site
 
   setup_count = setups.size
   colleagues = Colleagues(setups, requests)
   left_out = setup_count - colleagues.setups.size
-  Desk { names, catalog: items, colleagues, requests, policy, today, site, left_out }
+  Desk { names, catalog, colleagues, requests, policy, today, site, left_out }
 }
 
 // A request is every desk's if its site is blank or no colleague's, so that it doesn't fall between
@@ -146,7 +146,7 @@ pub proof fn a_skipped_request_has_a_desk(desk: Desk, request: Request) {
 // matters is whose setups are left out.
 pub proof fn requests_are_not_evidence(
   names: Names,
-  items: Catalog,
+  catalog: Catalog,
   setups: List<Setup>,
   requests: List<Request>,
   other_requests: List<Request>,
@@ -160,8 +160,8 @@ pub proof fn requests_are_not_evidence(
     peers.is_pending(setup.person, requests) == peers.is_pending(setup.person, other_requests)
   }
 
-  claim if Desk(names, items, setups, requests, policy, today, site) returns desk
-      and Desk(names, items, setups, other_requests, policy, today, other_site) returns other_desk
+  claim if Desk(names, catalog, setups, requests, policy, today, site) returns desk
+      and Desk(names, catalog, setups, other_requests, policy, today, other_site) returns other_desk
       and desk.reviews() returns reviews
       and other_desk.reviews() returns others {
     every at, request in desk.checked_requests() {

@@ -4,7 +4,7 @@ import io
 import system
 import time
 import zone
-import ./catalog
+import ./catalog { read_catalog }
 import ./desk { Desk }
 import ./names { Name, Names, matching_key }
 import ./peers { MinPeers }
@@ -92,8 +92,8 @@ fn find_site(typed: Str, names: Names, setups: [Setup], requests: [Request]) -> 
 
 fn load(options: Options) -> Desk {
   // The desk is given all that was read, and follows the options.
-  claim before Desk.new(_, given_items, given_setups, given_requests, _, _, _) {
-    (last catalog.read_catalog returned listed and identical(listed, given_items))
+  claim before Desk.new(_, given_catalog, given_setups, given_requests, _, _, _) {
+    (last read_catalog returned listed and identical(listed, given_catalog))
       and (last people.read_setups returned held and identical(held, given_setups))
       and (last people.read_requests returned asked and identical(asked, given_requests))
   }
@@ -119,7 +119,7 @@ fn load(options: Options) -> Desk {
 
   // The catalog is read first, so that the report spells items as it does.
   var names = Names()
-  items = read_file(options.catalog, text => catalog.read_catalog(text, edit names))
+  catalog = read_file(options.catalog, text => read_catalog(text, edit names))
   setups = read_file(options.setups, text => people.read_setups(text, edit names))
   requests = read_file(options.requests, text => people.read_requests(text, edit names))
   site = options.site.map(typed => find_site(typed, names, setups, requests))
@@ -129,7 +129,7 @@ fn load(options: Options) -> Desk {
     rare_percent: options.rare,
   }
 
-  Desk(names, items, setups, requests, policy, options.today else local_today(), site)
+  Desk(names, catalog, setups, requests, policy, options.today else local_today(), site)
 }
 
 // Returns the outcome's exit code, unless the text couldn't be written.

@@ -1,6 +1,6 @@
 // Compares one request with its peers and the catalog.
 import time
-import ./catalog { Catalog }
+import ./catalog { Catalog, Days }
 import ./names { Name }
 import ./peers {
   Colleagues, Count, Groups, MinPeers, Scope, belongs, group_size, holder_count, unmarked,
@@ -47,15 +47,15 @@ spec fn has_no_repeats(findings: [Finding]) -> Bool {
 spec fn item_group(
   staff: [Setup],
   hire: Profile,
-  items: Catalog,
+  catalog: Catalog,
   policy: Policy,
   item: Name,
 ) -> Scope? {
-  peers.group_for(staff, items.mark(item), hire, policy.min_peers)
+  peers.group_for(staff, catalog.mark(item), hire, policy.min_peers)
 }
 
 // An item that arrives on the first day is on time, so it's late if this is above 0.
-pub fn days_late(lead_days: catalog.Days, today: time.Date, first_day: time.Date) -> Int {
+pub fn days_late(lead_days: Days, today: time.Date, first_day: time.Date) -> Int {
   claim result == today.day_number() + lead_days - first_day.day_number()
 
   lead_days - time.days_between(today, first_day)
@@ -64,7 +64,7 @@ pub fn days_late(lead_days: catalog.Days, today: time.Date, first_day: time.Date
 pub fn review_request(
   request: Request,
   colleagues: Colleagues,
-  items: Catalog,
+  catalog: Catalog,
   policy: Policy,
   today: time.Date,
 ) -> Review {
@@ -86,17 +86,20 @@ pub fn review_request(
 
   // The counts are exact, and are of the item's own group. With no mark, that's the request's.
   claim every finding in result.findings {
-    finding.scope == item_group(staff, hire, items, policy, finding.item) and match finding.scope {
-      some(scope) => {
-        finding.compared == group_size(staff, scope, hire)
-          and finding.holders == holder_count(staff, scope, hire, finding.item)
+    finding.scope == item_group(staff, hire, catalog, policy, finding.item)
+      and match finding.scope {
+        some(scope) => {
+          finding.compared == group_size(staff, scope, hire)
+            and finding.holders == holder_count(staff, scope, hire, finding.item)
+        }
+        none => finding.holders == 0 and finding.compared == 0
       }
-      none => finding.holders == 0 and finding.compared == 0
-    }
   }
 
   claim every item: Name {
-    if items.mark(item) == unmarked { item_group(staff, hire, items, policy, item) == result.scope }
+    if catalog.mark(item) == unmarked {
+      item_group(staff, hire, catalog, policy, item) == result.scope
+    }
   }
 
   // Nobody is counted who doesn't share what the item goes with.
@@ -104,7 +107,7 @@ pub fn review_request(
     if finding.scope is some(scope) {
       every other: Profile {
         if belongs(scope, hire, other) {
-          belongs(widest_group(items.mark(finding.item)), hire, other)
+          belongs(widest_group(catalog.mark(finding.item)), hire, other)
         }
       }
     }
@@ -112,11 +115,11 @@ pub fn review_request(
 
   // A requested item never passes in silence for want of colleagues who share what it goes with.
   claim every item in asked {
-    if group_size(staff, widest_group(items.mark(item)), hire) < policy.min_peers {
+    if group_size(staff, widest_group(catalog.mark(item)), hire) < policy.min_peers {
       result.scope is none or reports(result.findings, :too_few_peers, item)
     }
   } by {
-    peers.group_is_within_mark(staff, items.mark(item), hire, policy.min_peers)
+    peers.group_is_within_mark(staff, catalog.mark(item), hire, policy.min_peers)
   }
 
   // Nobody is told to add or drop an item on the word of too few peers.
@@ -128,10 +131,10 @@ pub fn review_request(
   // peers. A marked item may be reported as having too few of them instead.
   claim if policy == default_policy {
     every item in asked {
-      if item_group(staff, hire, items, policy, item) is some(scope)
+      if item_group(staff, hire, catalog, policy, item) is some(scope)
           and holder_count(staff, scope, hire, item) <= 1 {
         reports(result.findings, :rare_extra, item)
-          or (items.mark(item) != unmarked and reports(result.findings, :too_few_peers, item))
+          or (catalog.mark(item) != unmarked and reports(result.findings, :too_few_peers, item))
       }
     }
   }
@@ -139,7 +142,7 @@ pub fn review_request(
   // Omissions and extras are all reported, and nothing else is called one.
   claim every item: Name {
     reports(result.findings, :rare_extra, item)
-      == (item_group(staff, hire, items, policy, item) is some(scope)
+      == (item_group(staff, hire, catalog, policy, item) is some(scope)
         and group_size(staff, scope, hire) >= policy.min_peers
         and asked.has(item)
         and holder_count(staff, scope, hire, item) * 100
@@ -148,7 +151,7 @@ pub fn review_request(
 
   claim every item: Name {
     reports(result.findings, :omission, item)
-      == (item_group(staff, hire, items, policy, item) is some(scope)
+      == (item_group(staff, hire, catalog, policy, item) is some(scope)
         and group_size(staff, scope, hire) >= policy.min_peers
         and not asked.has(item)
         and not reports(result.findings, :missing_prerequisite, item)
@@ -159,7 +162,7 @@ pub fn review_request(
   // So are the items whose own group is too small to say.
   claim every item: Name {
     reports(result.findings, :too_few_peers, item)
-      == (item_group(staff, hire, items, policy, item) is some(scope)
+      == (item_group(staff, hire, catalog, policy, item) is some(scope)
         and group_size(staff, scope, hire) < policy.min_peers
         and (asked.has(item)
           or (holder_count(staff, scope, hire, item) > 0
@@ -170,19 +173,19 @@ pub fn review_request(
   claim every item: Name {
     reports(result.findings, :late, item)
       == (asked.has(item)
-        and items.entries.get(item) is some(entry)
+        and catalog.entries.get(item) is some(entry)
         and today.day_number() + entry.lead_days > request.first_day.day_number())
   }
 
   claim every item: Name {
     reports(result.findings, :not_in_catalog, item)
-      == (asked.has(item) and not items.entries.has(item))
+      == (asked.has(item) and not catalog.entries.has(item))
   }
 
   // A desk that adds the missing prerequisites isn't left with another one missing.
   claim every item: Name {
     if asked.has(item) or reports(result.findings, :missing_prerequisite, item) {
-      every needed in items.prerequisites(item) {
+      every needed in catalog.prerequisites(item) {
         asked.has(needed) or reports(result.findings, :missing_prerequisite, needed)
       }
     }
@@ -192,16 +195,16 @@ pub fn review_request(
   claim every item: Name {
     if reports(result.findings, :missing_prerequisite, item) {
       not asked.has(item) and every order: Set<Name> {
-        if order.has_all(asked) and items.is_complete(order) { order.has(item) }
+        if order.has_all(asked) and catalog.is_complete(order) { order.has(item) }
       }
     }
   }
 
-  groups = colleagues.groups(request.setup.profile, policy.min_peers, items.marks)
-  needed = items.with_prerequisites(request.setup.items)
-  evidence = Evidence { request, needed, groups, items, policy, today }
+  groups = colleagues.groups(request.setup.profile, policy.min_peers, catalog.marks)
+  needed = catalog.with_prerequisites(request.setup.items)
+  evidence = Evidence { request, needed, groups, catalog, policy, today }
   prove every item: Name {
-    evidence.count(item).scope == item_group(staff, hire, items, policy, item)
+    evidence.count(item).scope == item_group(staff, hire, catalog, policy, item)
       and evidence.count(item).is_exact(staff, hire, item)
   }
 
@@ -218,12 +221,12 @@ type Evidence {
   request: read Request,
   needed: Set<Name>,
   groups: read Groups,
-  items: read Catalog,
+  catalog: read Catalog,
   policy: Policy,
   today: time.Date,
 }
 
-fn Evidence.count(self, item: Name) -> Count { @groups.count(@items.mark(item), item) }
+fn Evidence.count(self, item: Name) -> Count { @groups.count(@catalog.mark(item), item) }
 
 fn Evidence.supports(self, kind: Kind, item: Name, count: Count) -> Bool {
   is_requested = @request.setup.items.has(item)
@@ -240,12 +243,12 @@ fn Evidence.supports(self, kind: Kind, item: Name, count: Count) -> Bool {
         and (is_requested or (count.holders > 0 and not @needed.has(item)))
     }
     :late => is_requested and @is_late(item)
-    :not_in_catalog => is_requested and not @items.entries.has(item)
+    :not_in_catalog => is_requested and not @catalog.entries.has(item)
   }
 }
 
 fn Evidence.is_late(self, item: Name) -> Bool {
-  entry = @items.entries.get(item) else return false
+  entry = @catalog.entries.get(item) else return false
   days_late(entry.lead_days, @today, @request.first_day) > 0
 }
 

@@ -1,3 +1,4 @@
+import ./catalog { read_catalog }
 import ./names { Names }
 import ./samples { request_heading, setup_heading }
 
@@ -21,13 +22,13 @@ fn findings_for(
   var names = Names(), rows: Text = setup_heading
   for at, items in peer_items { rows += "peer {at},dev,web,Oslo,{items}\n" }
 
-  items = catalog.read_catalog(catalog_text, edit names)
+  catalog = read_catalog(catalog_text, edit names)
   setups = people.read_setups(rows, edit names)
   requests =
     people.read_requests(request_heading + "hire,dev,web,Oslo,{first_day},{asked}\n", edit names)
 
   today = time.Date.of(2027, 1, 8) else panic("that's a date")
-  review = review_request(requests[0], Colleagues(setups, requests), items, policy, today)
+  review = review_request(requests[0], Colleagues(setups, requests), catalog, policy, today)
   review.findings.map(f => "{f.kind.name} {names.spelling(f.item)} {f.holders}/{f.compared}")
 }
 

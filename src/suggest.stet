@@ -63,15 +63,15 @@ fn Fit.tie_order(self, names: Names) -> (Int, Text) {
   (Int(@facet), matching_key(names.spelling(@name)))
 }
 
-fn is_unmarked(items: Catalog, item: Name) -> Bool {
-  claim result == (items.entries.get(item) is some(entry) and entry.mark == unmarked)
+fn is_unmarked(catalog: Catalog, item: Name) -> Bool {
+  claim result == (catalog.entries.get(item) is some(entry) and entry.mark == unmarked)
 
-  items.entries.has(item) and items.mark(item) == unmarked
+  catalog.entries.has(item) and catalog.mark(item) == unmarked
 }
 
 // What may be suggested for an item.
-spec fn Fit.suits(self, item: Name, staff: [Setup], items: Catalog, policy: Policy) -> Bool {
-  is_unmarked(items, item) and @is_exact(staff, item) and @is_good(policy)
+spec fn Fit.suits(self, item: Name, staff: [Setup], catalog: Catalog, policy: Policy) -> Bool {
+  is_unmarked(catalog, item) and @is_exact(staff, item) and @is_good(policy)
 }
 
 spec fn has_as_good(best: Map<Name, Fit>, item: Name, fit: Fit) -> Bool {
@@ -81,39 +81,39 @@ spec fn has_as_good(best: Map<Name, Fit>, item: Name, fit: Fit) -> Bool {
 // Returns the best fit of each unmarked catalog item that has one.
 pub fn best_fits(
   colleagues: Colleagues,
-  items: Catalog,
+  catalog: Catalog,
   policy: Policy,
   names: Names,
 ) -> Map<Name, Fit> {
   spec staff = colleagues.setups
 
-  claim every item, fit in result { fit.suits(item, staff, items, policy) }
+  claim every item, fit in result { fit.suits(item, staff, catalog, policy) }
   claim every item: Name, fit: Fit {
-    if fit.suits(item, staff, items, policy) { has_as_good(result, item, fit) }
+    if fit.suits(item, staff, catalog, policy) { has_as_good(result, item, fit) }
   }
 
   company = colleagues.company_tally()
   var best = Map<Name, Fit>()
   for at, facet in Facet.all {
-    invariant every item, fit in best { fit.suits(item, staff, items, policy) }
+    invariant every item, fit in best { fit.suits(item, staff, catalog, policy) }
     invariant every item: Name, fit: Fit {
-      if fit.suits(item, staff, items, policy) and Int(fit.facet) < at {
+      if fit.suits(item, staff, catalog, policy) and Int(fit.facet) < at {
         has_as_good(best, item, fit)
       }
     }
 
     tallies = colleagues.tallies_by(facet)
     for name, tally in tallies {
-      invariant every item, fit in best { fit.suits(item, staff, items, policy) }
+      invariant every item, fit in best { fit.suits(item, staff, catalog, policy) }
       invariant every item: Name, fit: Fit {
-        if fit.suits(item, staff, items, policy)
+        if fit.suits(item, staff, catalog, policy)
             and (Int(fit.facet) < at or (fit.facet == facet and not _rest.has(fit.name))) {
           has_as_good(best, item, fit)
         }
       }
 
-      fits = good_fits(facet, name, tally, company, items, policy)
-      prove every item, fit in fits { fit.suits(item, staff, items, policy) }
+      fits = good_fits(facet, name, tally, company, catalog, policy)
+      prove every item, fit in fits { fit.suits(item, staff, catalog, policy) }
       keep_better(edit best, fits, names)
     }
   }
@@ -127,13 +127,13 @@ fn good_fits(
   name: Name,
   tally: Tally,
   company: Tally,
-  items: Catalog,
+  catalog: Catalog,
   policy: Policy,
 ) -> Map<Name, Fit> {
   claim every item: Name {
     result.get(item)
       == if tally.holders.has(item)
-          and is_unmarked(items, item)
+          and is_unmarked(catalog, item)
           and Fit(facet, name, tally, company, item).is_good(policy) {
             some(Fit(facet, name, tally, company, item))
           } else {
@@ -146,7 +146,7 @@ fn good_fits(
   // An item that no member has can't be common among them.
   for item, _ in tally.holders {
     fit = Fit(facet, name, tally, company, item)
-    if fit.is_good(policy) and is_unmarked(items, item) { fits[item] = fit }
+    if fit.is_good(policy) and is_unmarked(catalog, item) { fits[item] = fit }
   }
 
   fits

@@ -1,3 +1,4 @@
+import ./catalog { read_catalog }
 import ./people
 import ./samples { catalog_heading, setup_heading }
 
@@ -7,10 +8,10 @@ fn fit_among(staff: Str, min_peers: Int = 2, common: Int = 80, rare: Int = 20) -
   var names = Names(), rows: Text = setup_heading
   for at, row in staff.words().list() { rows += "p{at},{row}\n" }
 
-  items = catalog.read_catalog(catalog_heading + "key,1,\n", edit names)
+  catalog = read_catalog(catalog_heading + "key,1,\n", edit names)
   colleagues = Colleagues(people.read_setups(rows, edit names), [])
   policy = Policy { min_peers, common_percent: common, rare_percent: rare }
-  [fit] = best_fits(colleagues, items, policy, names).values() else return "none"
+  [fit] = best_fits(colleagues, catalog, policy, names).values() else return "none"
   "{fit.facet.name} {names.spelling(fit.name)} {fit.holders}/{fit.members} "
     + "{fit.other_holders}/{fit.others}"
 }

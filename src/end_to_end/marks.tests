@@ -79,7 +79,7 @@ test "an item whose own group is too small is reported, but isn't judged" {
 }
 
 test "each mark has its own group, which a prerequisite doesn't share" {
-  items = """
+  catalog = """
     Goes With,item,delivery_days,prerequisites
     ,Laptop,3,
      Site ; ROLE;site;,Lab key,1,
@@ -103,7 +103,7 @@ test "each mark has its own group, which a prerequisite doesn't share" {
 
     """
   files = Files {
-    catalog: items,
+    catalog,
     setups: setup_heading + setups,
     requests: request_heading + "Ann,Engineer,Core,Lisbon,2027-02-01,Laptop;Lab key;Parking\n",
   }
