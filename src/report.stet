@@ -70,7 +70,7 @@ fn section(desk: Desk, request: Request, review: Review) -> Text {
   if review.is_clear() { return text + "  Nothing unusual.\n" }
 
   rows: List<List<Text>> = explain(desk, request, review).map(((finding, note)) => {
-    counts = "{finding.holders.with_commas()} of {finding.compared.with_noun("peer")}"
+    counts = "{finding.count.holders.with_commas()} of {finding.count.compared.with_noun("peer")}"
     [kind_title(finding.kind), desk.names.spelling(finding.item), counts, note]
   })
 
@@ -190,7 +190,7 @@ fn explain(desk: Desk, request: Request, review: Review) -> List<(Finding, Text)
 
 // Names the group that a finding's counts are of, unless it's the request's.
 fn own_group(review: Review, finding: Finding) -> Text {
-  if finding.scope != review.scope and finding.scope is some(scope) {
+  if finding.count.scope != review.scope and finding.count.scope is some(scope) {
     scope_title(scope)
   } else {
     ""

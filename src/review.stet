@@ -27,8 +27,8 @@ pub fn Policy.is_rare(self, holders: Size, compared: Size) -> Bool {
 // The cases are in the order of the report.
 pub type Kind = missing_prerequisite | omission | rare_extra | too_few_peers | late | not_in_catalog
 
-// The counts are of the item's own group, `scope`, which needn't be the request's if it's marked.
-pub data Finding { kind: Kind, item: Name, scope: Scope?, holders: Size, compared: Size }
+// The count is of the item's own group, which needn't be the request's if it's marked.
+pub data Finding { kind: Kind, item: Name, count: Count }
 
 // `scope` is none if no group was large enough, and then nobody was compared.
 pub data Review { scope: Scope?, compared: Size, findings: List<Finding> }
@@ -86,14 +86,8 @@ pub fn review_request(
 
   // The counts are exact, and are of the item's own group. With no mark, that's the request's.
   claim every finding in result.findings {
-    finding.scope == item_group(staff, hire, catalog, policy, finding.item)
-      and match finding.scope {
-        some(scope) => {
-          finding.compared == group_size(staff, scope, hire)
-            and finding.holders == holder_count(staff, scope, hire, finding.item)
-        }
-        none => finding.holders == 0 and finding.compared == 0
-      }
+    finding.count.scope == item_group(staff, hire, catalog, policy, finding.item)
+      and finding.count.is_exact(staff, hire, finding.item)
   }
 
   claim every item: Name {
@@ -104,7 +98,7 @@ pub fn review_request(
 
   // Nobody is counted who doesn't share what the item goes with.
   claim every finding in result.findings {
-    if finding.scope is some(scope) {
+    if finding.count.scope is some(scope) {
       every other: Profile {
         if belongs(scope, hire, other) {
           belongs(widest_group(catalog.mark(finding.item)), hire, other)
@@ -124,7 +118,7 @@ pub fn review_request(
 
   // Nobody is told to add or drop an item on the word of too few peers.
   claim every finding in result.findings {
-    if finding.kind is :omission | :rare_extra { finding.compared >= policy.min_peers }
+    if finding.kind is :omission | :rare_extra { finding.count.compared >= policy.min_peers }
   }
 
   // By default, a veteran's oddity can't pass as normal just because the veteran is one of the
@@ -253,11 +247,7 @@ fn Evidence.is_late(self, item: Name) -> Bool {
 }
 
 spec fn Evidence.is_accurate(self, finding: Finding) -> Bool {
-  count = @count(finding.item)
-  @supports(finding.kind, finding.item, count)
-    and finding.scope == count.scope
-    and finding.holders == count.holders
-    and finding.compared == count.compared
+  finding.count == @count(finding.item) and @supports(finding.kind, finding.item, finding.count)
 }
 
 fn Evidence.findings(self) -> List<Finding> {
@@ -294,7 +284,6 @@ fn Evidence.findings_on(self, item: Name) -> List<Finding> {
   }
 
   count = @count(item)
-  Count { scope, holders, compared } = count
   kinds = Kind.all.filter(kind => @supports(kind, item, count))
-  kinds.map(kind => Finding { kind, item, scope, holders, compared })
+  kinds.map(kind => Finding { kind, item, count })
 }

@@ -29,7 +29,9 @@ fn findings_for(
 
   today = time.Date.of(2027, 1, 8) else panic("that's a date")
   review = review_request(requests[0], Colleagues(setups, requests), catalog, policy, today)
-  review.findings.map(f => "{f.kind.name} {names.spelling(f.item)} {f.holders}/{f.compared}")
+  review.findings.map(
+    f => "{f.kind.name} {names.spelling(f.item)} {f.count.holders}/{f.count.compared}"
+  )
 }
 
 test "an item that four of five peers have is an omission, and one that three have isn't" {
