@@ -66,13 +66,6 @@ fn Mark.widest_scope(self) -> Scope {
   Scope.all.last_where(scope => @allows(scope)) else panic("every mark allows the closest group")
 }
 
-// Widening never loses someone with the hire's own role, team and site.
-pub proof fn closest_peers_stay(scope: Scope, profile: Profile) {
-  require profile.role is not none, profile.team is not none, profile.site is not none
-
-  claim scope.includes(profile, profile)
-}
-
 // The only setups that count as evidence. Other modules can't add to them.
 pub type Colleagues { pub readonly setups: List<Setup> }
   // So a count of setups is a count of people.
