@@ -7,6 +7,13 @@ import ./people { Request, Setup }
 import ./review { Policy, Review }
 import ./suggest { Fit }
 
+// What was read from the three files.
+pub data Input { names: Names, catalog: Catalog, setups: List<Setup>, requests: List<Request> }
+
+// What the options ask for. `site` is the one whose requests are checked, or none to check them
+// all.
+pub data Choices { policy: Policy, today: time.Date, site: Name? }
+
 pub type Desk {
   pub readonly names: Names,
   pub readonly catalog: Catalog,
@@ -15,7 +22,6 @@ pub type Desk {
   pub readonly requests: List<Request>,
   pub readonly policy: Policy,
   pub readonly today: time.Date,
-  // The site whose requests are checked, or none to check them all.
   pub readonly site: Name?,
   // How many setups were left out because their owners have pending requests.
   pub readonly left_out: Int,
@@ -23,27 +29,25 @@ pub type Desk {
   // No pending hire is ever among the colleagues that requests are compared with.
   claim every setup in @colleagues.setups { not peers.is_pending(setup.person, @requests) }
 
-pub fn Desk.new(
-  take names: Names,
-  take catalog: Catalog,
-  take setups: List<Setup>,
-  take requests: List<Request>,
-  policy: Policy,
-  today: time.Date,
-  site: Name?,
-) -> Desk {
-  proved require people.has_each_person_once(setups)
+pub fn Desk.new(take input: Input, choices: Choices) -> Desk {
+  proved require people.has_each_person_once(input.setups)
+  spec given = old input
 
   // Every settled colleague is kept, and the rest of the input is kept as it's given.
   claim identical(
     result.colleagues.setups,
-    (old setups).filter(setup => not peers.is_pending(setup.person, old requests)),
+    given.setups.filter(setup => not peers.is_pending(setup.person, given.requests)),
   )
-  claim result.left_out == (old setups).count(setup => peers.is_pending(setup.person, old requests))
-  claim identical(result.requests, old requests)
-  claim identical(result.catalog, old catalog) and identical(result.names, old names)
-  claim result.policy == policy and result.today == today and result.site == site
+  claim result.left_out
+    == given.setups.count(setup => peers.is_pending(setup.person, given.requests))
+  claim identical(result.requests, given.requests)
+  claim identical(result.catalog, given.catalog) and identical(result.names, given.names)
+  claim result.policy == choices.policy
+    and result.today == choices.today
+    and result.site == choices.site
 
+  Input { names, catalog, setups, requests } = take input
+  Choices { policy, today, site } = choices
   setup_count = setups.size
   colleagues = Colleagues(setups, requests)
   left_out = setup_count - colleagues.setups.size
@@ -145,23 +149,21 @@ pub proof fn a_skipped_request_has_a_desk(desk: Desk, request: Request) {
 // review in both, whatever the other requests say, and whichever site's desk checks it. All that
 // matters is whose setups are left out.
 pub proof fn requests_are_not_evidence(
-  names: Names,
-  catalog: Catalog,
-  setups: List<Setup>,
-  requests: List<Request>,
+  input: Input,
+  choices: Choices,
   other_requests: List<Request>,
-  policy: Policy,
-  today: time.Date,
-  site: Name?,
   other_site: Name?,
 ) {
-  require people.has_each_person_once(setups)
-  require every setup in setups {
-    peers.is_pending(setup.person, requests) == peers.is_pending(setup.person, other_requests)
+  require people.has_each_person_once(input.setups)
+  require every setup in input.setups {
+    peers.is_pending(setup.person, input.requests) == peers.is_pending(setup.person, other_requests)
   }
 
-  claim if Desk(names, catalog, setups, requests, policy, today, site) returns desk
-      and Desk(names, catalog, setups, other_requests, policy, today, other_site) returns other_desk
+  claim if Desk(input, choices) returns desk
+      and Desk(
+        Input { ..input, requests: other_requests },
+        Choices { ..choices, site: other_site },
+      ) returns other_desk
       and desk.reviews() returns reviews
       and other_desk.reviews() returns others {
     every at, request in desk.checked_requests() {

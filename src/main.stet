@@ -5,10 +5,10 @@ import system
 import time
 import zone
 import ./catalog { read_catalog }
-import ./desk { Desk }
+import ./desk { Choices, Desk, Input }
 import ./names { Name, Names, matching_key }
 import ./peers { MinPeers }
-import ./people { Request, Setup }
+import ./people
 import ./report
 import ./review { Percent, Policy, default_policy }
 import ./sheet { Mistake }
@@ -71,19 +71,19 @@ fn local_today() -> time.Date {
   here.to_local(Clock.now()).date
 }
 
-spec fn has_site(setups: [Setup], requests: [Request], site: Name) -> Bool {
-  (any setup in setups { setup.profile.site == site })
-    or any request in requests { request.setup.profile.site == site }
+spec fn has_site(input: Input, site: Name) -> Bool {
+  (any setup in input.setups { setup.profile.site == site })
+    or any request in input.requests { request.setup.profile.site == site }
 }
 
 // Refuses a site that no row has, since a typo would otherwise skip its way to an all clear.
-fn find_site(typed: Str, names: Names, setups: [Setup], requests: [Request]) -> Name {
-  claim succeeds == (names.find(:site, typed) is some(site) and has_site(setups, requests, site))
-  claim if succeeds { names.find(:site, typed) == result }
+fn find_site(typed: Str, input: Input) -> Name {
+  claim succeeds == (input.names.find(:site, typed) is some(site) and has_site(input, site))
+  claim if succeeds { input.names.find(:site, typed) == result }
 
-  if names.find(:site, typed) is some(site)
-      and (setups.any(setup => setup.profile.site == site)
-        or requests.any(request => request.setup.profile.site == site)) {
+  if input.names.find(:site, typed) is some(site)
+      and (input.setups.any(setup => setup.profile.site == site)
+        or input.requests.any(request => request.setup.profile.site == site)) {
     return site
   }
 
@@ -92,10 +92,10 @@ fn find_site(typed: Str, names: Names, setups: [Setup], requests: [Request]) -> 
 
 fn load(options: Options) -> Desk {
   // The desk is given all that was read, and follows the options.
-  claim before Desk.new(_, given_catalog, given_setups, given_requests, _, _, _) {
-    (last read_catalog returned listed and identical(listed, given_catalog))
-      and (last people.read_setups returned held and identical(held, given_setups))
-      and (last people.read_requests returned asked and identical(asked, given_requests))
+  claim before Desk.new(input: given) {
+    (last read_catalog returned listed and identical(listed, given.catalog))
+      and (last people.read_setups returned held and identical(held, given.setups))
+      and (last people.read_requests returned asked and identical(asked, given.requests))
   }
 
   claim if succeeds {
@@ -113,8 +113,8 @@ fn load(options: Options) -> Desk {
     }
   }
 
-  claim before Desk.new(_, _, given_setups, given_requests, _, _, given_site) {
-    if given_site is some(named) { has_site(given_setups, given_requests, named) }
+  claim before Desk.new(given, chosen) {
+    if chosen.site is some(named) { has_site(given, named) }
   }
 
   // The catalog is read first, so that the report spells items as it does.
@@ -122,14 +122,16 @@ fn load(options: Options) -> Desk {
   catalog = read_file(options.catalog, text => read_catalog(text, edit names))
   setups = read_file(options.setups, text => people.read_setups(text, edit names))
   requests = read_file(options.requests, text => people.read_requests(text, edit names))
-  site = options.site.map(typed => find_site(typed, names, setups, requests))
+  input = Input { names, catalog, setups, requests }
+
+  site = options.site.map(typed => find_site(typed, input))
   policy = Policy {
     min_peers: options.min_peers,
     common_percent: options.common,
     rare_percent: options.rare,
   }
 
-  Desk(names, catalog, setups, requests, policy, options.today else local_today(), site)
+  Desk(input, Choices { policy, today: options.today else local_today(), site })
 }
 
 // Returns the outcome's exit code, unless the text couldn't be written.

@@ -1,4 +1,5 @@
 // Compares the whole report, from the CSV text on, with a slow model of the spec.
+import ./desk { Choices, Input }
 import ./names { Names }
 import ./review { Policy }
 import ./catalog
@@ -391,7 +392,8 @@ fn desk_for(items: Str, setups: Str, requests: Str, policy: Policy, site: Label?
   loaded_requests = people.read_requests(requests, edit names)
   today = time.Date.of(2027, 1, 28) else panic("that's a date")
   site_name = if site is some(label) { names.intern(:site, label.name) } else { none }
-  Desk(names, loaded_items, loaded_setups, loaded_requests, policy, today, site_name)
+  input = Input { names, catalog: loaded_items, setups: loaded_setups, requests: loaded_requests }
+  Desk(input, Choices { policy, today, site: site_name })
 }
 
 fn report_on(desk: Desk) -> Text { as_text(desk, desk.reviews()) }
