@@ -25,9 +25,14 @@ pub type Desk {
   pub readonly site: Name?,
   // How many setups were left out because their owners have pending requests.
   pub readonly left_out: Int,
+  // The sites where colleagues work.
+  known_sites: Set<Name>,
 }
   // No pending hire is ever among the colleagues that requests are compared with.
   claim every setup in @colleagues.setups { not peers.is_pending(setup.person, @requests) }
+  claim every place: Name {
+    @known_sites.has(place) == any setup in @colleagues.setups { setup.profile.site == place }
+  }
 
 pub fn Desk.new(take input: Input, choices: Choices) -> Desk {
   proved require people.has_each_person_once(input.setups)
@@ -51,14 +56,15 @@ pub fn Desk.new(take input: Input, choices: Choices) -> Desk {
   setup_count = setups.size
   colleagues = Colleagues(setups, requests)
   left_out = setup_count - colleagues.setups.size
-  Desk { names, catalog, colleagues, requests, policy, today, site, left_out }
+  known_sites = colleagues.sites()
+  Desk { names, catalog, colleagues, requests, policy, today, site, left_out, known_sites }
 }
 
 // A request is every desk's if its site is blank or no colleague's, so that it doesn't fall between
 // them.
-fn Desk.checks(self, request: Request, known_sites: Set<Name>) -> Bool {
+fn Desk.checks(self, request: Request) -> Bool {
   theirs = request.setup.profile.site else return true
-  @site is none or @site == theirs or not known_sites.has(theirs)
+  @site is none or @site == theirs or not @known_sites.has(theirs)
 }
 
 // The claims go by this, so it's kept apart from `Desk.checks`.
@@ -73,8 +79,7 @@ pub fn Desk.checked_requests(self) -> List<Request> {
   claim identical(result, @requests.filter(request => not @is_for_another_site(request)))
   claim if @site is none { identical(result, @requests) }
 
-  known_sites = @colleagues.sites()
-  @requests.filter(request => @checks(request, known_sites))
+  @requests.filter(request => @checks(request))
 }
 
 pub fn Desk.skipped_count(self) -> Size {
@@ -83,15 +88,14 @@ pub fn Desk.skipped_count(self) -> Size {
   // No request is dropped in silence.
   claim @checked_requests().size + result == @requests.size
 
-  known_sites = @colleagues.sites()
-  @requests.count(request => not @checks(request, known_sites))
+  @requests.count(request => not @checks(request))
 }
 
 // Returns a review for each checked request, in the same order.
 pub fn Desk.reviews(self) -> List<Review> {
   claim result.size == @checked_requests().size
   claim every at, request in @checked_requests() {
-    result[at] == review.review_request(request, @colleagues, @catalog, @policy, @today)
+    identical(result[at], review.review_request(request, @colleagues, @catalog, @policy, @today))
   }
 
   @checked_requests()

@@ -149,7 +149,7 @@ fn main() -> u8 {
     (last load(_) returned loaded and identical(loaded, shown_desk))
       and (last Desk.reviews(reviewed) returned found
         and identical(reviewed, shown_desk)
-        and found == shown_reviews)
+        and identical(found[..], shown_reviews))
   }
 
   // So are the suggestions.

@@ -35,7 +35,7 @@ table scope_title(scope: Scope) -> Str {
 
 pub fn as_text(desk: Desk, reviews: [Review]) -> Text {
   var text = ""
-  for at, request in desk.checked_requests() { text += section(desk, request, reviews[at]) + "\n" }
+  for review in reviews { text += section(desk, review) + "\n" }
 
   text + summary(desk, reviews) + doubtful_setups(desk)
 }
@@ -60,25 +60,23 @@ fn item_title(desk: Desk, item: Name) -> Text {
   unicode.format_table([[desk.names.spelling(item)]], []).trim_end()
 }
 
-fn section(desk: Desk, request: Request, review: Review) -> Text {
-  var text = printf.replace_control_chars(heading(desk, request)) + "\n"
+fn section(desk: Desk, review: Review) -> Text {
+  var text = printf.replace_control_chars(heading(desk, review.request)) + "\n"
   text += "  {comparison(desk, review)}\n"
   if review.scope is some(scope) and scope != :role_team_site {
-    text += "  Widened from: {narrower_groups(desk, request, scope)}.\n"
+    text += "  Widened from: {narrower_groups(desk, review.request, scope)}.\n"
   }
 
   if review.is_clear() { return text + "  Nothing unusual.\n" }
 
-  rows: List<List<Text>> = explain(desk, request, review).map(((finding, note)) => {
+  rows: List<List<Text>> = explain(desk, review).map(((finding, note)) => {
     counts = "{finding.count.holders.with_commas()} of {finding.count.compared.with_noun("peer")}"
     [kind_title(finding.kind), desk.names.spelling(finding.item), counts, note]
   })
 
   for line in unicode.format_table(rows, []).lines() { text += "  - {line.trim_end()}\n" }
 
-  if copy_hint(desk, request, review) is some(hint) {
-    text += "  {printf.replace_control_chars(hint)}\n"
-  }
+  if copy_hint(desk, review) is some(hint) { text += "  {printf.replace_control_chars(hint)}\n" }
 
   text
 }
@@ -122,9 +120,9 @@ fn narrower_groups(desk: Desk, request: Request, chosen: Scope) -> Text {
   groups.join("; ")
 }
 
-fn copy_hint(desk: Desk, request: Request, review: Review) -> Text? {
+fn copy_hint(desk: Desk, review: Review) -> Text? {
   extras = review.findings.filter(finding => finding.kind is :rare_extra).map(extra => extra.item)
-  source = try copying.likely_source(request.setup.items, extras, desk.colleagues.setups)
+  source = try copying.likely_source(review.request.setup.items, extras, desk.colleagues.setups)
   others = if source.ties > 0 { " or {source.ties.with_noun("other")} as close" } else { "" }
   "Possibly copied from {introduce(desk, source.setup)}{others}: "
     + "{source.shared} of {source.combined.with_noun("item")} in common."
@@ -176,14 +174,14 @@ fn list_line<T>(title: Str, entries: [T], describe: fn(T) -> Text) -> Text {
 }
 
 // Returns the findings by kind and then by item, each with a note that may be empty.
-fn explain(desk: Desk, request: Request, review: Review) -> List<(Finding, Text)> {
-  dependents = desk.catalog.dependents(request.setup.items)
+fn explain(desk: Desk, review: Review) -> List<(Finding, Text)> {
+  dependents = desk.catalog.dependents(review.request.setup.items)
   findings = review.findings.sorted_by(finding => {
     (Int(finding.kind), matching_key(desk.names.spelling(finding.item)))
   })
 
   findings.map(finding => {
-    parts = [own_group(review, finding), note(desk, request, finding, dependents)]
+    parts = [own_group(review, finding), note(desk, review.request, finding, dependents)]
     (finding, parts.filter(text => not text.is_empty()).join("; "))
   })
 }

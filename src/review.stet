@@ -30,8 +30,9 @@ pub type Kind = missing_prerequisite | omission | rare_extra | too_few_peers | l
 // The count is of the item's own group, which needn't be the request's if it's marked.
 pub data Finding { kind: Kind, item: Name, count: Count }
 
-// `scope` is none if no group was large enough, and then nobody was compared.
-pub data Review { scope: Scope?, compared: Size, findings: List<Finding> }
+// `scope` is the request's own group. It's none if no group was large enough, and then nobody was
+// compared.
+pub data Review { request: Request, scope: Scope?, compared: Size, findings: List<Finding> }
 
 // A request that couldn't be compared with anyone isn't clear, even with no findings.
 pub fn Review.is_clear(self) -> Bool { @scope is not none and @findings.is_empty() }
@@ -71,6 +72,8 @@ pub fn review_request(
   spec hire = request.setup.profile
   spec asked = request.setup.items
   spec staff = colleagues.setups
+
+  claim identical(result.request, request)
 
   // The group is the closest one that is large enough.
   claim (result.scope is none) == (staff.size < policy.min_peers)
@@ -207,7 +210,7 @@ pub fn review_request(
     reports(findings, kind, item) == evidence.supports(kind, item, evidence.count(item))
   }
 
-  Review { scope: groups.request_scope(), compared: groups.request_group_size(), findings }
+  Review { request, scope: groups.request_scope(), compared: groups.request_group_size(), findings }
 }
 
 // All that a request is judged by. `needed` is the requested items with their prerequisites.
