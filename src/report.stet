@@ -1,10 +1,11 @@
-// Puts the reviews, or the suggestions, into words.
-import printf
+// Puts the reviews, or the suggestions, into words. Functions here return lines, and a `Page` makes
+// them safe to print.
 import time
 import unicode
 import ./copying
 import ./desk { Desk }
 import ./names { Name, matching_key }
+import ./page { Page }
 import ./peers { Scope }
 import ./people { Request, Setup }
 import ./review { Finding, Kind, Review }
@@ -12,6 +13,8 @@ import ./suggest { Fit }
 
 // How many entries each of the report's last lines may list.
 const max_listed = 20
+
+const direction_marks: List<Text> = ["\u{200e}", "\u{200f}", "\u{61c}"]
 
 table kind_title(kind: Kind) -> Str {
   :missing_prerequisite => "missing prerequisite"
@@ -34,51 +37,67 @@ table scope_title(scope: Scope) -> Str {
 }
 
 pub fn as_text(desk: Desk, reviews: [Review]) -> Text {
-  var text = ""
-  for review in reviews { text += section(desk, review) + "\n" }
+  var page = Page()
+  for review in reviews {
+    page.add_lines(section(desk, review))
+    page.add_line("")
+  }
 
-  text + summary(desk, reviews) + doubtful_setups(desk)
+  page.add_lines(summary(desk, reviews) + doubtful_setups(desk))
+  page.into_text()
 }
 
 pub fn suggestions_as_text(desk: Desk, fits: Map<Name, Fit>) -> Text {
-  if fits.is_empty() { return "No suggestions.\n" }
+  var page = Page()
+  if fits.is_empty() { page.add_line("No suggestions.") }
 
-  var text = ""
   for item in fits.keys().sorted_by(item => matching_key(desk.names.spelling(item))) {
-    fit = fits[item]
-    name = printf.replace_control_chars(desk.names.spelling(fit.name))
-    text += "{item_title(desk, item)} may go with {fit.facet.name}: "
-      + "{name} {fit.holders.with_commas()} of {fit.members.with_commas()}, "
-      + "others {fit.other_holders.with_commas()} of {fit.others.with_commas()}.\n"
+    page.add_line(suggestion(desk, item, fits[item]))
   }
 
-  text
+  page.into_text()
 }
 
-// An item goes through a table, as a finding's does, which drops its direction marks.
+fn suggestion(desk: Desk, item: Name, fit: Fit) -> Text {
+  "{item_title(desk, item)} may go with {fit.facet.name}: {desk.names.spelling(fit.name)} "
+    + "{fit.holders.with_commas()} of {fit.members.with_commas()}, "
+    + "others {fit.other_holders.with_commas()} of {fit.others.with_commas()}."
+}
+
+// The table of findings leaves out direction marks, so other lines do too, for an item to look the
+// same in both.
 fn item_title(desk: Desk, item: Name) -> Text {
-  unicode.format_table([[desk.names.spelling(item)]], []).trim_end()
-}
-
-fn section(desk: Desk, review: Review) -> Text {
-  var text = printf.replace_control_chars(heading(desk, review.request)) + "\n"
-  text += "  {comparison(desk, review)}\n"
-  if review.scope is some(scope) and scope != :role_team_site {
-    text += "  Widened from: {narrower_groups(desk, review.request, scope)}.\n"
+  var title: Text = desk.names.spelling(item)
+  for mark in direction_marks {
+    if title.contains(mark) { title = title.replace(mark, "") }
   }
 
-  if review.is_clear() { return text + "  Nothing unusual.\n" }
+  title.trim_end_chars(" ")
+}
 
+fn section(desk: Desk, review: Review) -> List<Text> {
+  var lines: List<Text> = [heading(desk, review.request), "  {comparison(desk, review)}"]
+  if review.scope is some(scope) and scope != :role_team_site {
+    lines.push("  Widened from: {narrower_groups(desk, review.request, scope)}.")
+  }
+
+  if review.is_clear() {
+    lines.push("  Nothing unusual.")
+  } else {
+    lines.append(findings_table(desk, review))
+    if copy_hint(desk, review) is some(hint) { lines.push("  {hint}") }
+  }
+
+  lines
+}
+
+fn findings_table(desk: Desk, review: Review) -> List<Text> {
   rows: List<List<Text>> = explain(desk, review).map(((finding, note)) => {
     counts = "{finding.count.holders.with_commas()} of {finding.count.compared.with_noun("peer")}"
     [kind_title(finding.kind), desk.names.spelling(finding.item), counts, note]
   })
 
-  for line in unicode.format_table(rows, []).lines() { text += "  - {line.trim_end()}\n" }
-
-  if copy_hint(desk, review) is some(hint) { text += "  {printf.replace_control_chars(hint)}\n" }
-
-  text
+  unicode.format_table(rows, []).lines().map(line => "  - {line.trim_end()}")
 }
 
 fn introduce(desk: Desk, setup: Setup) -> Text {
@@ -128,24 +147,25 @@ fn copy_hint(desk: Desk, review: Review) -> Text? {
     + "{source.shared} of {source.combined.with_noun("item")} in common."
 }
 
-fn summary(desk: Desk, reviews: [Review]) -> Text {
-  var text = "Checked {reviews.size.with_noun("request")} as of {desk.today}: "
+fn summary(desk: Desk, reviews: [Review]) -> List<Text> {
+  checked = "Checked {reviews.size.with_noun("request")} as of {desk.today}: "
     + "{reviews.count(review => not review.is_clear()).with_commas()} to look at, "
-    + "with {reviews.sum(review => review.findings.size).with_noun("finding")}.\n"
+    + "with {reviews.sum(review => review.findings.size).with_noun("finding")}."
+  var lines: List<Text> = [checked]
   skipped = desk.skipped_count()
   if skipped > 0 {
-    text += "Skipped {skipped.with_noun("request")} for other sites.\n"
+    lines.push("Skipped {skipped.with_noun("request")} for other sites.")
   }
 
   if desk.left_out > 0 {
-    text += "Left out {desk.left_out.with_noun("setup")} of people with pending requests.\n"
+    lines.push("Left out {desk.left_out.with_noun("setup")} of people with pending requests.")
   }
 
-  text
+  lines
 }
 
 // Lists what may be mistakes in the setups, since they lower counts and so can hide an omission.
-fn doubtful_setups(desk: Desk) -> Text {
+fn doubtful_setups(desk: Desk) -> List<Text> {
   items = desk.uncatalogued_items()
     .entry_list()
     .sorted_by(held => { (-held.value, matching_key(desk.names.spelling(held.key))) })
@@ -155,22 +175,22 @@ fn doubtful_setups(desk: Desk) -> Text {
   })
 
   people_line = list_line("Colleagues with no items", desk.colleagues_with_no_items(), person => {
-    printf.replace_control_chars(desk.names.spelling(person))
+    desk.names.spelling(person)
   })
 
   item_line + people_line
 }
 
 // Returns no line if there's nothing to list.
-fn list_line<T>(title: Str, entries: [T], describe: fn(T) -> Text) -> Text {
-  if entries.is_empty() { return "" }
+fn list_line<T>(title: Str, entries: [T], describe: fn(T) -> Text) -> List<Text> {
+  if entries.is_empty() { return [] }
 
   var parts = entries.first_items(max_listed).map(entry => describe(entry))
   if entries.size > max_listed {
     parts.push("and {(entries.size - max_listed).with_commas()} more")
   }
 
-  "{title}: {parts.join("; ")}.\n"
+  ["{title}: {parts.join("; ")}."]
 }
 
 // Returns the findings by kind and then by item, each with a note that may be empty.
