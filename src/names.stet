@@ -49,6 +49,9 @@ pub fn Names.find(self, kind: NameKind, typed: Str) -> Name? {
 // Returns the name as it was first typed.
 pub fn Names.spelling(self, name: Name) -> Str { @spellings[Int(name)] }
 
+// Names are sorted by this, so that their order doesn't depend on how they were typed.
+pub fn Names.sort_key(self, name: Name) -> Text { matching_key(@spelling(name)) }
+
 test "case and surrounding spaces don't matter, and the first spelling is kept" {
   var names = Names()
   first = names.intern(:item, " Écran ") else panic("it isn't blank")

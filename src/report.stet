@@ -4,7 +4,7 @@ import time
 import unicode
 import ./copying
 import ./desk { Desk }
-import ./names { Name, matching_key }
+import ./names { Name }
 import ./page { Page }
 import ./peers { Scope }
 import ./people { Request, Setup }
@@ -51,7 +51,7 @@ pub fn suggestions_as_text(desk: Desk, fits: Map<Name, Fit>) -> Text {
   var page = Page()
   if fits.is_empty() { page.add_line("No suggestions.") }
 
-  for item in fits.keys().sorted_by(item => matching_key(desk.names.spelling(item))) {
+  for item in fits.keys().sorted_by(item => desk.names.sort_key(item)) {
     page.add_line(suggestion(desk, item, fits[item]))
   }
 
@@ -122,11 +122,11 @@ fn heading(desk: Desk, request: Request) -> Text {
 fn comparison(desk: Desk, review: Review) -> Text {
   match review.scope {
     some(scope) => "Compared with {review.compared.with_noun("peer")}: {scope_title(scope)}."
-    none => "Not compared with peers: {too_few_colleagues(desk)}."
+    none => "Not compared with peers: {why_not_compared(desk)}."
   }
 }
 
-fn too_few_colleagues(desk: Desk) -> Text {
+fn why_not_compared(desk: Desk) -> Text {
   setups = desk.colleagues.setups.size.with_noun("current setup")
   "the whole company has {setups}, and the minimum is {desk.policy.min_peers}"
 }
@@ -168,7 +168,7 @@ fn summary(desk: Desk, reviews: [Review]) -> List<Text> {
 fn doubtful_setups(desk: Desk) -> List<Text> {
   items = desk.uncatalogued_items()
     .entry_list()
-    .sorted_by(held => { (-held.value, matching_key(desk.names.spelling(held.key))) })
+    .sorted_by(held => (-held.value, desk.names.sort_key(held.key)))
 
   item_line = list_line("Held by colleagues but not in the catalog", items, held => {
     "{item_title(desk, held.key)} ({held.value.with_commas()})"
@@ -196,9 +196,8 @@ fn list_line<T>(title: Str, entries: [T], describe: fn(T) -> Text) -> List<Text>
 // Returns the findings by kind and then by item, each with a note that may be empty.
 fn explain(desk: Desk, review: Review) -> List<(Finding, Text)> {
   dependents = desk.catalog.dependents(review.request.setup.items)
-  findings = review.findings.sorted_by(finding => {
-    (Int(finding.kind), matching_key(desk.names.spelling(finding.item)))
-  })
+  findings =
+    review.findings.sorted_by(finding => { (Int(finding.kind), desk.names.sort_key(finding.item)) })
 
   findings.map(finding => {
     parts = [own_group(review, finding), note(desk, review.request, finding, dependents)]

@@ -1,6 +1,6 @@
 // Finds the role, team or site that an unmarked item seems to go with.
 import ./catalog { Catalog }
-import ./names { Name, Names, matching_key }
+import ./names { Name, Names }
 import ./peers { Colleagues, Tally, is_in, unmarked }
 import ./people { Facet, Setup }
 import ./review { Policy }
@@ -59,9 +59,7 @@ fn Fit.is_better_than(self, other: Fit, names: Names) -> Bool {
   @tie_order(names) < other.tie_order(names)
 }
 
-fn Fit.tie_order(self, names: Names) -> (Int, Text) {
-  (Int(@facet), matching_key(names.spelling(@name)))
-}
+fn Fit.tie_order(self, names: Names) -> (Int, Text) { (Int(@facet), names.sort_key(@name)) }
 
 fn is_unmarked(catalog: Catalog, item: Name) -> Bool {
   claim result == (catalog.entries.get(item) is some(entry) and entry.mark == unmarked)
