@@ -46,8 +46,15 @@ fn Columns.heading(self, key: Str) -> Heading {
 
 // Returns how many of the required columns have their heading among the keys of a row's cells.
 pub fn Columns.count_named(self, keys: [Text]) -> Int {
-  @required.count(column => keys.any(key => is_heading_of(key, column)))
+  @required.count(column => is_named(column, keys))
 }
+
+// This is asked of every row, so it stops at the first column that isn't named.
+pub fn Columns.are_all_named(self, keys: [Text]) -> Bool {
+  @required.all(column => is_named(column, keys))
+}
+
+fn is_named(column: Str, keys: [Text]) -> Bool { keys.any(key => is_heading_of(key, column)) }
 
 // Compares the two without their joints. It copies nothing, since it runs on every cell of a file.
 fn is_heading_of(key: [u8], column: [u8]) -> Bool {

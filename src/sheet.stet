@@ -83,7 +83,7 @@ fn Row.check_cells(self, columns: Columns) {
   keys = matching_keys(@reader.row)
 
   // Two files were joined. Skipping the row isn't safe, since their columns may differ.
-  if columns.count_named(keys) == columns.required.size {
+  if columns.are_all_named(keys) {
     fail @mistake("these are headings again, and a file can only have one set")
   }
 
