@@ -2,40 +2,85 @@
 // the program's code, so that one slip can't change both.
 import ./samples { marked_catalog_heading }
 
-// There are few values of everything, so that people often match. The last item isn't catalogued.
-// The items are in alphabetical order, but only if case is ignored.
+// There are few values of everything, so that people often match. The items are in alphabetical
+// order, but only if case is ignored.
+table Item | spelling: Str {
+  cad      | "cad"
+  dock     | "Dock"
+  email    | "email"
+  monitor  | "Monitor"
+  vpn      | "VPN"
+}
+
+// An array by item has a place for each in this order. Only the last isn't in the catalog.
 const item_count = 5
-const all_items: List<Int> = [0, 1, 2, 3, 4]
-const item_names: List<Text> = ["cad", "Dock", "email", "Monitor", "VPN"]
+const catalog_size = 4
+const uncatalogued = Item.vpn
+const catalogued: List<Item> = Item.all.filter(item => item != uncatalogued)
+
+type Part = role | team | site
+pub type Label = a | b | blank
+pub data Labels { role: Label, team: Label, site: Label }
+
+fn Labels.get(self, part: Part) -> Label {
+  match part {
+    :role => @role
+    :team => @team
+    :site => @site
+  }
+}
 
 pub type Small = Int where 0 <= it <= 3
-pub type Label = a | b | blank
 pub type PersonNumber = Int where 0 <= it <= 15
 pub type DaysLeft = Int where -2 <= it <= 8
 pub type Layout = one_row | row_per_item | same_row_twice
-pub data Person { labels: [Label; 3], has: [Bool; item_count], layout: Layout }
+pub data Person { labels: Labels, held: [Bool; item_count], layout: Layout }
 pub data Hire { number: PersonNumber, person: Person, days_left: DaysLeft }
 
+// Someone on the staff who has no pending request. Their number is their place in the staff.
+data Colleague { number: Int, person: Person }
+
+fn Person.has(self, item: Item) -> Bool { @held[Int(item)] }
+fn Person.items(self) -> List<Item> { Item.all.filter(item => @has(item)) }
+
 // An item only needs later items, so that there's no circle, which the program would refuse.
-pub data Listing { days: Small, needs: [Bool; 4] }
+pub data Listing { days: Small, needs: [Bool; catalog_size] }
 
-// Whether an item goes with the role, the team and the site.
-pub type Mark = [Bool; 3]
-const label_names: List<Text> = ["role", "team", "site"]
+// What an item goes with.
+pub data Mark { role: Bool, team: Bool, site: Bool }
 
+fn Mark.has(self, part: Part) -> Bool {
+  match part {
+    :role => @role
+    :team => @team
+    :site => @site
+  }
+}
+
+const common_percents = [50, 67, 80, 100]
+const rare_percents = [0, 20, 33, 49]
+
+// `common` and `rare` each choose one of those percentages.
 pub data World {
   staff: List<Person>,
   hires: [Hire; 3],
-  listings: [Listing; 4],
-  marks: [Mark?; 4],
+  listings: [Listing; catalog_size],
+  marks: [Mark?; catalog_size],
   spare_peers: Small,
   common: Small,
   rare: Small,
 }
 
+pub fn World.without_marks(self) -> World { World { ..self, marks: [none; catalog_size] } }
+
+// One peer is enough, and the thresholds are as close as they get.
+pub fn World.with_loosest_options(self) -> World {
+  World { ..self, spare_peers: 0, common: 0, rare: rare_percents.size - 1 }
+}
+
 pub fn World.min_peers(self) -> Int { @spare_peers + 1 }
-pub fn World.common_percent(self) -> Int { [50, 67, 80, 100][@common] }
-pub fn World.rare_percent(self) -> Int { [0, 20, 33, 49][@rare] }
+pub fn World.common_percent(self) -> Int { common_percents[@common] }
+pub fn World.rare_percent(self) -> Int { rare_percents[@rare] }
 
 fn World.distinct_hires(self) -> List<Hire> {
   var hires = List<Hire>()
@@ -46,136 +91,144 @@ fn World.distinct_hires(self) -> List<Hire> {
   hires
 }
 
-fn World.needs(self, item: Int) -> List<Int> {
-  if item >= @listings.size { return [] }
-  [0, 1, 2, 3].filter(other => other > item and @listings[item].needs[other])
+fn World.listing(self, item: Item) -> Listing { @listings[Int(item)] }
+
+fn World.needs(self, item: Item) -> List<Item> {
+  if item == uncatalogued { return [] }
+  catalogued.filter(other => Int(other) > Int(item) and @listing(item).needs[Int(other)])
 }
 
-fn World.depends_on(self, item: Int, other: Int) -> Bool {
+fn World.depends_on(self, item: Item, other: Item) -> Bool {
   @needs(item).any(needed => needed == other or @depends_on(needed, other))
 }
 
-fn World.wait(self, item: Int) -> Int {
-  @listings[item].days + (@needs(item).map(needed => @wait(needed)).max() else 0)
+fn World.wait(self, item: Item) -> Int {
+  @listing(item).days + (@needs(item).map(needed => @wait(needed)).max() else 0)
 }
 
-// Returns the positions of the labels that the item goes with.
-fn World.goes_with(self, item: Int) -> List<Int> {
-  if item >= @listings.size { return [] }
-  mark = @marks[item] else return []
-  [0, 1, 2].filter(at => mark[at])
+fn World.goes_with(self, item: Item) -> List<Part> {
+  if item == uncatalogued { return [] }
+  mark = @marks[Int(item)] else return []
+  Part.all.filter(part => mark.has(part))
 }
 
-// Each group is the positions of the labels that have to match.
-const groups: List<(Text, List<Int>)> = [
-  ("same role, team and site", [0, 1, 2]),
-  ("same role and team", [0, 1]),
-  ("same role and site", [0, 2]),
-  ("same role", [0]),
-  ("same team and site", [1, 2]),
-  ("same team", [1]),
-  ("same site", [2]),
-  ("whole company", []),
+// A group's members have the hire's label for each of the `shared` parts.
+data Group { title: Text, shared: List<Part> }
+
+const groups: List<Group> = [
+  Group { title: "same role, team and site", shared: [:role, :team, :site] },
+  Group { title: "same role and team", shared: [:role, :team] },
+  Group { title: "same role and site", shared: [:role, :site] },
+  Group { title: "same role", shared: [:role] },
+  Group { title: "same team and site", shared: [:team, :site] },
+  Group { title: "same team", shared: [:team] },
+  Group { title: "same site", shared: [:site] },
+  Group { title: "whole company", shared: [] },
 ]
 
-// Returns the staff who have no pending request, each with their number.
-fn World.settled(self) -> List<(Int, Person)> {
-  var settled = List<(Int, Person)>()
+fn World.colleagues(self) -> List<Colleague> {
+  var colleagues = List<Colleague>()
   for number, person in @staff {
-    if not @hires.any(other => other.number == number) { settled.push((number, person)) }
+    if not @hires.any(other => other.number == number) {
+      colleagues.push(Colleague { number, person })
+    }
   }
 
-  settled
+  colleagues
 }
 
-fn World.members(self, hire: Person, positions: [Int]) -> List<Person> {
-  @settled().map(numbered => numbered.1).filter(other => {
-    positions.all(at => hire.labels[at] != :blank and hire.labels[at] == other.labels[at])
+fn World.members(self, hire: Person, group: Group) -> List<Person> {
+  @colleagues().map(colleague => colleague.person).filter(other => {
+    group.shared.all(
+      part => hire.labels.get(part) != :blank and hire.labels.get(part) == other.labels.get(part)
+    )
   })
 }
 
-// Returns the peers, and the lines that say how they were chosen.
-fn World.closest_group(self, hire: Person) -> (List<Person>, Text) {
+// The people that are compared, and what the report says of them.
+data Peers { members: List<Person>, description: Text }
+
+// The description is the lines that say how they were chosen.
+fn World.request_peers(self, hire: Person) -> Peers {
   var too_small = List<Text>()
-  for (title, positions) in groups {
-    members = @members(hire, positions)
+  for group in groups {
+    members = @members(hire, group)
     if members.size >= @min_peers() {
-      var lines = "  Compared with {members.size.with_noun("peer")}: {title}.\n"
+      var lines = "  Compared with {members.size.with_noun("peer")}: {group.title}.\n"
       if not too_small.is_empty() { lines += "  Widened from: {too_small.join("; ")}.\n" }
-      return (members, lines)
+      return Peers { members, description: lines }
     }
 
-    too_small.push("{title} ({members.size})")
+    too_small.push("{group.title} ({members.size})")
   }
 
-  reason = "the whole company has {@settled().size.with_noun("current setup")}, "
+  reason = "the whole company has {@colleagues().size.with_noun("current setup")}, "
     + "and the minimum is {@min_peers()}"
-  ([], "  Not compared with peers: {reason}.\n")
+  Peers { members: [], description: "  Not compared with peers: {reason}.\n" }
 }
 
-// Returns the people that an item is counted among, and their group's name unless it's the
-// request's.
-fn World.item_group(self, hire: Person, item: Int) -> (List<Person>, Text) {
-  if @goes_with(item).is_empty() or @settled().size < @min_peers() {
-    return (@closest_group(hire).0, "")
+// The description is their group's title, or empty if that's the request's group.
+fn World.item_peers(self, hire: Person, item: Item) -> Peers {
+  if @goes_with(item).is_empty() or @colleagues().size < @min_peers() {
+    return Peers { ..@request_peers(hire), description: "" }
   }
 
-  allowed =
-    groups.filter(((title, _)) => @goes_with(item).all(at => title.contains(label_names[at])))
-  large = groups.filter(((_, positions)) => @members(hire, positions).size >= @min_peers())
+  allowed = groups.filter(group => @goes_with(item).all(part => group.title.contains(part.name)))
+  large = groups.filter(group => @members(hire, group).size >= @min_peers())
   own = allowed.first_where(group => large.has(group)) else allowed[allowed.size - 1]
-  (@members(hire, own.1), if own == large[0] { "" } else { own.0 })
+  Peers { members: @members(hire, own), description: if own == large[0] { "" } else { own.title } }
 }
 
-const kinds: List<Text> = [
-  "missing prerequisite",
-  "probable omission",
-  "rare extra",
-  "too few peers",
-  "late",
-  "not in catalog",
-]
+table Kind             | title: Str {
+  missing_prerequisite | "missing prerequisite"
+  omission             | "probable omission"
+  rare_extra           | "rare extra"
+  too_few_peers        | "too few peers"
+  late                 | "late"
+  not_in_catalog       | "not in catalog"
+}
 
-// Returns the kind and the item of each finding.
-fn World.findings(self, hire: Hire) -> List<(Text, Int)> {
-  item_groups = all_items.map(item => @item_group(hire.person, item).0)
-  var findings = List<(Text, Int)>()
-  for kind in kinds {
-    for item in all_items {
-      members = item_groups[item]
-      holders = members.count(member => member.has[item])
+data Finding { kind: Kind, item: Item }
+
+fn World.findings(self, hire: Hire) -> List<Finding> {
+  peers_by_item = Item.all.map(item => @item_peers(hire.person, item))
+  var findings = List<Finding>()
+  for kind in Kind.all {
+    for item in Item.all {
+      members = peers_by_item[Int(item)].members
+      holders = members.count(member => member.has(item))
       share = if members.size < @min_peers() {
         none
       } else {
         some(F64(holders * 100) / F64(members.size))
       }
 
-      is_asked = hire.person.has[item]
+      is_asked = hire.person.has(item)
       is_needed = hire.person.items().any(other => @depends_on(other, item))
       applies = match kind {
-        "missing prerequisite" => is_needed and not is_asked
-        "probable omission" => {
+        :missing_prerequisite => is_needed and not is_asked
+        :omission => {
           not is_needed and not is_asked and share is some(s) and s >= F64(@common_percent())
         }
-        "rare extra" => is_asked and share is some(s) and s <= F64(@rare_percent())
-        "too few peers" => {
-          @settled().size >= @min_peers()
+        :rare_extra => is_asked and share is some(s) and s <= F64(@rare_percent())
+        :too_few_peers => {
+          @colleagues().size >= @min_peers()
             and share is none
             and (is_asked or (holders > 0 and not is_needed))
         }
-        "late" => is_asked and item < 4 and @wait(item) > hire.days_left
-        else => is_asked and item == 4
+        :late => is_asked and item != uncatalogued and @wait(item) > hire.days_left
+        :not_in_catalog => is_asked and item == uncatalogued
       }
 
-      if applies { findings.push((kind, item)) }
+      if applies { findings.push(Finding { kind, item }) }
     }
   }
 
   findings
 }
 
-fn World.arrival(self, hire: Hire, item: Int) -> Text {
-  if item == 4 { return "delivery time unknown" }
+fn World.arrival(self, hire: Hire, item: Item) -> Text {
+  if item == uncatalogued { return "delivery time unknown" }
 
   arrives = "arrives {date(@wait(item))}"
   if @wait(item) <= hire.days_left { return arrives }
@@ -185,40 +238,45 @@ fn World.arrival(self, hire: Hire, item: Int) -> Text {
     @wait(needed) > 0 and @needs(item).all(other => @wait(other) <= @wait(needed))
   }) else return late
 
-  "{late} (waits {@wait(cause).with_noun("day")} for {item_names[cause]})"
+  "{late} (waits {@wait(cause).with_noun("day")} for {cause.spelling})"
 }
 
 // Names what needs the item directly: the requested items, and then the missing ones.
-fn World.needed_by(self, hire: Hire, item: Int) -> Text {
+fn World.needed_by(self, hire: Hire, item: Item) -> Text {
   var order = hire.person.items(), at = 0
   while at < order.size {
     for needed in @needs(order[at]) { order.push_unique(needed) }
     at += 1
   }
 
-  dependents = order.filter(other => @needs(other).has(item)).map(other => item_names[other])
+  dependents = order.filter(other => @needs(other).has(item)).map(other => other.spelling)
   if dependents.is_empty() { "" } else { "needed by {dependents.join(", ")}" }
 }
 
+fn World.finding_cells(self, hire: Hire, finding: Finding) -> List<Text> {
+  Finding { kind, item } = finding
+  Peers { members, description } = @item_peers(hire.person, item)
+  rest = match kind {
+    :missing_prerequisite => "{@needed_by(hire, item)}; if added, {@arrival(hire, item)}"
+    :omission => "if added, {@arrival(hire, item)}"
+    :rare_extra => @needed_by(hire, item)
+    :too_few_peers => if hire.person.has(item) { "requested" } else { "not requested" }
+    :late | :not_in_catalog => @arrival(hire, item)
+  }
+
+  note = if description != "" and rest != "" { "{description}; {rest}" } else { description + rest }
+  holders = members.count(member => member.has(item))
+  [kind.title, item.spelling, "{holders} of {members.size.with_noun("peer")}", note]
+}
+
 fn World.finding_lines(self, hire: Hire) -> Text {
-  rows: List<List<Text>> = @findings(hire).map(((kind, item)) => {
-    (members, group) = @item_group(hire.person, item)
-    rest = match kind {
-      "missing prerequisite" => "{@needed_by(hire, item)}; if added, {@arrival(hire, item)}"
-      "probable omission" => "if added, {@arrival(hire, item)}"
-      "rare extra" => @needed_by(hire, item)
-      "too few peers" => if hire.person.has[item] { "requested" } else { "not requested" }
-      else => @arrival(hire, item)
-    }
-
-    note = if group != "" and rest != "" { "{group}; {rest}" } else { group + rest }
-    holders = members.count(member => member.has[item])
-    [kind, item_names[item], "{holders} of {members.size.with_noun("peer")}", note]
-  })
-
+  rows = @findings(hire).map(finding => @finding_cells(hire, finding))
   var lines = ""
   for row in rows {
-    cells = [0, 1, 2, 3].map(at => row[at].pad_end(rows.map(other => other[at].size).max() else 0))
+    cells = List.filled_by(
+      row.size,
+      at => row[at].pad_end(rows.map(other => other[at].size).max() else 0),
+    )
     lines += "  - {cells.join("  ").trim_end()}\n"
   }
 
@@ -227,26 +285,28 @@ fn World.finding_lines(self, hire: Hire) -> Text {
 
 fn World.copy_hint(self, hire: Hire) -> Text {
   findings = @findings(hire)
-  suspects = @settled().filter(((_, person)) => {
-    person.items().any(item => findings.has(("rare extra", item)))
-      and person.likeness(hire.person) >= 0.75
+  suspects = @colleagues().filter(colleague => {
+    colleague.person.items().any(item => findings.has(Finding { kind: :rare_extra, item }))
+      and colleague.person.likeness(hire.person) >= 0.75
   })
 
-  closest = suspects.filter(((_, person)) => {
-    suspects.all(((_, other)) => other.likeness(hire.person) <= person.likeness(hire.person))
+  closest = suspects.filter(suspect => {
+    suspects.all(
+      other => other.person.likeness(hire.person) <= suspect.person.likeness(hire.person)
+    )
   })
 
-  (number, source) = closest.first() else return ""
+  source = closest.first() else return ""
   ties = if closest.size > 1 { " or {(closest.size - 1).with_noun("other")} as close" } else { "" }
-  (both, either) = source.overlap(hire.person)
-  "  Possibly copied from p{number} ({source.profile()}){ties}: "
+  (both, either) = source.person.overlap(hire.person)
+  "  Possibly copied from p{source.number} ({source.person.profile()}){ties}: "
     + "{both} of {either.with_noun("item")} in common.\n"
 }
 
 // Returns how many items are on both people's lists, and how many are on either.
 fn Person.overlap(self, other: Person) -> (Int, Int) {
-  both = all_items.count(item => @has[item] and other.has[item])
-  (both, all_items.count(item => @has[item] or other.has[item]))
+  both = Item.all.count(item => @has(item) and other.has(item))
+  (both, Item.all.count(item => @has(item) or other.has(item)))
 }
 
 fn Person.likeness(self, other: Person) -> F64 {
@@ -255,12 +315,17 @@ fn Person.likeness(self, other: Person) -> F64 {
 }
 
 fn Person.profile(self) -> Text {
-  blanks = ["no role", "no team", "no site"]
-  [0, 1, 2].map(at => if @labels[at] is :blank { blanks[at] } else { @labels[at].name }).join(", ")
+  parts = Part.all.map(part => if @labels.get(part) is :blank {
+    "no {part.name}"
+  } else {
+    @labels.get(part).name
+  })
+
+  parts.join(", ")
 }
 
 fn World.is_clear(self, hire: Hire) -> Bool {
-  @settled().size >= @min_peers() and @findings(hire).is_empty()
+  @colleagues().size >= @min_peers() and @findings(hire).is_empty()
 }
 
 fn World.expected_section(self, hire: Hire) -> Text {
@@ -274,25 +339,27 @@ fn World.expected_section(self, hire: Hire) -> Text {
   }
 
   "{name} ({hire.person.profile()}), first day {date(hire.days_left)}, {distance}\n"
-    + @closest_group(hire.person).1
+    + @request_peers(hire.person).description
     + if @is_clear(hire) { "  Nothing unusual.\n" } else { @finding_lines(hire) + @copy_hint(hire) }
 }
 
-pub fn World.expected_report(self, site: Label? = none) -> Text {
-  var hires = @distinct_hires()
-  if site is some(named) {
-    hires.retain(hire => {
-      theirs = hire.person.labels[2]
-      [named, :blank].has(theirs) or @settled().all(((_, person)) => person.labels[2] != theirs)
-    })
-  }
+// Returns the hires whose requests are checked at the site's desk, or all of them if there's no
+// site.
+fn World.checked_hires(self, site: Label?) -> List<Hire> {
+  named = site else return @distinct_hires()
+  @distinct_hires().filter(hire => {
+    theirs = hire.person.labels.site
+    [named, :blank].has(theirs)
+      or @colleagues().all(colleague => colleague.person.labels.site != theirs)
+  })
+}
 
-  var text = hires.map(hire => @expected_section(hire) + "\n").join("")
-  text += "Checked {hires.size.with_noun("request")} as of {date(0)}: "
-    + "{hires.count(hire => not @is_clear(hire))} to look at, "
-    + "with {hires.sum(hire => @findings(hire).size).with_noun("finding")}.\n"
+fn World.expected_summary(self, checked: [Hire]) -> Text {
+  var text = "Checked {checked.size.with_noun("request")} as of {date(0)}: "
+    + "{checked.count(hire => not @is_clear(hire))} to look at, "
+    + "with {checked.sum(hire => @findings(hire).size).with_noun("finding")}.\n"
 
-  skipped = @distinct_hires().size - hires.size
+  skipped = @distinct_hires().size - checked.size
   if skipped > 0 {
     text += "Skipped {skipped.with_noun("request")} for other sites.\n"
   }
@@ -302,48 +369,62 @@ pub fn World.expected_report(self, site: Label? = none) -> Text {
     text += "Left out {left_out.with_noun("setup")} of people with pending requests.\n"
   }
 
-  holders = @settled().count(((_, person)) => person.has[4])
-  uncatalogued: List<Text> = if holders > 0 { ["VPN ({holders})"] } else { [] }
-  without_items = @settled().filter(((_, person)) => person.items().is_empty())
-  text + last_lines(uncatalogued, without_items.map(((number, _)) => "p{number}"))
+  text
 }
 
-pub fn last_lines(uncatalogued: List<Text>, without_items: List<Text>) -> Text {
+fn World.expected_last_lines(self) -> Text {
+  holders = @colleagues().count(colleague => colleague.person.has(uncatalogued))
+  held: List<Text> = if holders > 0 { ["{uncatalogued.spelling} ({holders})"] } else { [] }
+  without_items = @colleagues().filter(colleague => colleague.person.items().is_empty())
+  last_lines(held, without_items.map(colleague => "p{colleague.number}"))
+}
+
+pub fn World.expected_report(self, site: Label? = none) -> Text {
+  checked = @checked_hires(site)
+  sections = checked.map(hire => @expected_section(hire) + "\n").join("")
+  sections + @expected_summary(checked) + @expected_last_lines()
+}
+
+const max_listed = 20
+
+pub fn last_lines(held: List<Text>, without_items: List<Text>) -> Text {
   var text = ""
   for (title, entries) in [
-    ("Held by colleagues but not in the catalog", uncatalogued),
+    ("Held by colleagues but not in the catalog", held),
     ("Colleagues with no items", without_items),
   ] {
     for at, entry in entries {
-      if at == 0 { text += "{title}: {entry}" } else if at < 20 { text += "; {entry}" }
+      if at == 0 { text += "{title}: {entry}" } else if at < max_listed { text += "; {entry}" }
     }
 
-    if entries.size > 20 { text += "; and {entries.size - 20} more" }
+    if entries.size > max_listed { text += "; and {entries.size - max_listed} more" }
     if entries.size > 0 { text += ".\n" }
   }
 
   text
 }
 
-// Returns a line for each role, team or site that fits the item, with its number of exceptions.
-// They're in the order that settles a tie.
-fn World.fits(self, item: Int) -> List<(Int, Text)> {
-  staff = @settled().map(numbered => numbered.1)
-  var fits = List<(Int, Text)>()
-  for at, label_name in label_names {
+data Fit { exceptions: Int, line: Text }
+
+// Returns each role, team or site that fits the item, in the order that settles a tie.
+fn World.fits(self, item: Item) -> List<Fit> {
+  staff = @colleagues().map(colleague => colleague.person)
+  var fits = List<Fit>()
+  for part in Part.all {
     for label in [Label.a, Label.b] {
-      inside = staff.filter(person => person.labels[at] == label)
-      outside = staff.filter(person => person.labels[at] != label)
+      inside = staff.filter(person => person.labels.get(part) == label)
+      outside = staff.filter(person => person.labels.get(part) != label)
       if inside.size < @min_peers() or outside.size < @min_peers() { continue }
 
-      held_inside = inside.count(person => person.has[item])
-      held_outside = outside.count(person => person.has[item])
+      held_inside = inside.count(person => person.has(item))
+      held_outside = outside.count(person => person.has(item))
       if F64(held_inside * 100) / F64(inside.size) < F64(@common_percent()) { continue }
       if F64(held_outside * 100) / F64(outside.size) > F64(@rare_percent()) { continue }
 
-      line = "{item_names[item]} may go with {label_name}: {label.name} "
+      line = "{item.spelling} may go with {part.name}: {label.name} "
         + "{held_inside} of {inside.size}, others {held_outside} of {outside.size}.\n"
-      fits.push((staff.count(person => person.has[item] != (person.labels[at] == label)), line))
+      exceptions = staff.count(person => person.has(item) != (person.labels.get(part) == label))
+      fits.push(Fit { exceptions, line })
     }
   }
 
@@ -352,9 +433,9 @@ fn World.fits(self, item: Int) -> List<(Int, Text)> {
 
 pub fn World.expected_suggestions(self) -> Text {
   var text = ""
-  for item in 0..@listings.size {
+  for item in catalogued {
     if not @goes_with(item).is_empty() { continue }
-    if @fits(item).min_by(fit => fit.0) is some(best) { text += best.1 }
+    if @fits(item).min_by(fit => fit.exceptions) is some(best) { text += best.line }
   }
 
   if text.is_empty() { "No suggestions.\n" } else { text }
@@ -365,12 +446,14 @@ pub fn date(day: Int) -> Text {
   if 28 + day <= 31 { "2027-01-{28 + day}" } else { "2027-02-{(28 + day - 31).zero_pad(2)}" }
 }
 
-fn item_cell(items: [Int]) -> Text { items.map(item => item_names[item]).join(";") }
+fn Label.cell(self) -> Text {
+  if self is :blank { "" } else { @name }
+}
 
-fn Person.items(self) -> List<Int> { all_items.filter(item => @has[item]) }
+fn item_cell(items: [Item]) -> Text { items.map(item => item.spelling).join(";") }
 
 // Returns the items that each of this person's rows lists.
-fn Person.rows(self) -> List<List<Int>> {
+fn Person.rows(self) -> List<List<Item>> {
   match @layout {
     :one_row => [@items()]
     :same_row_twice => [@items(), @items()]
@@ -383,7 +466,7 @@ fn Person.rows(self) -> List<List<Int>> {
 fn csv_text(heading: Str, people: [(Text, Person)]) -> Text {
   var first_rows = "", later_rows = ""
   for (start, person) in people {
-    labels = person.labels.map(label => if label is :blank { "" } else { label.name }).join(",")
+    labels = Part.all.map(part => person.labels.get(part).cell()).join(",")
     for at, items in person.rows() {
       row = "{start},{labels},{item_cell(items)}\n"
       if at == 0 { first_rows += row } else { later_rows += row.upper_ascii() }
@@ -395,9 +478,9 @@ fn csv_text(heading: Str, people: [(Text, Person)]) -> Text {
 
 pub fn World.catalog_file(self) -> Text {
   var text: Text = marked_catalog_heading
-  for item, listing in @listings {
-    mark = @goes_with(item).map(at => label_names[at]).join(";")
-    text += "{item_names[item]},{listing.days},{item_cell(@needs(item))},{mark}\n"
+  for item in catalogued {
+    mark = @goes_with(item).map(part => part.name).join(";")
+    text += "{item.spelling},{@listing(item).days},{item_cell(@needs(item))},{mark}\n"
   }
 
   text

@@ -35,7 +35,7 @@ fn desk_for(
 fn report_on(desk: Desk) -> Text { as_text(desk, desk.reviews()) }
 
 test "the report agrees with a plain model" (world: World) {
-  unmarked = World { ..world, marks: [none; 4] }
+  unmarked = world.without_marks()
   expect report_on(desk_of(unmarked)) == unmarked.expected_report()
 }
 
@@ -50,7 +50,7 @@ test "one site's report agrees with a plain model" (world: World) {
 
 test "the suggestions agree with a plain model" (drawn: World) {
   // Fits are scarce in a drawn company, so it's also tried with no marks and the loosest options.
-  loose = World { ..drawn, marks: [none; 4], spare_peers: 0, common: 0, rare: 3 }
+  loose = drawn.without_marks().with_loosest_options()
   for world in [drawn, loose] {
     desk = desk_of(world)
     expect suggestions_as_text(desk, desk.suggestions()) == world.expected_suggestions()
