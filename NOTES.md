@@ -29,54 +29,69 @@ There are none.
 11. A ditto mark that's alone in its cell is never taken for a name, and a pair of bare ones never makes
     a row vanish. The file is refused for one in a column that's read, and for such a pair in any column.
 12. Text under a blank heading that follows a filled one never leads to a report.
-13. No option is dropped in silence: one that's given twice is refused.
+13. No option is dropped in silence: one that's given twice is refused, even with the same value.
 
 ## Other rules
+### Files
 - A file's cells may be separated by commas, semicolons, tabs or bars. Its headings decide which.
-- Quotes follow CSV's rules. So an unquoted inch mark, as in 27" monitor, refuses the file, and so does
-  a single bare ditto mark, each with CSV's own message. But when the ditto mark comes first and the
-  inch mark ends a cell of a later row, CSV reads them as the quotes around one cell, and a row can be
-  lost. The owner has accepted that limit.
-- The rule for a pair of bare ditto marks covers the headings too.
-- A ditto mark in a list of items, as in `Laptop;”`, isn't alone in its cell, so it's an item's name.
-- Lines with only spaces or empty cells are skipped, even above the headings.
-- A heading of only spaces or invisible marks is blank, and a cell like that under it isn't text.
-  A heading of only hyphens or underscores is filled.
-- A file with a second row of headings, as when two exports are joined, is refused.
-- A file with two columns of the same name is refused if that column is a needed one, or is the
-  catalog's `goes_with`.
-- Since case doesn't matter, the Turkish i and ı count as one letter: both can be written I.
-- People are matched by `person` alone. Zoe and Zoë are two people, so a hire's early setup under the
-  other spelling counts as evidence.
-- A blank role, team or site matches nobody, not even another blank. So a hire with no site has no
-  peers for an item that goes with the site, and it's only reported if the request has or needs it.
+- Quotes follow CSV's rules. So an unquoted inch mark, as in 27" monitor, or a single bare ditto mark
+  refuses the file with CSV's own message, except when they come together as in README.md's limits.
+- The ditto marks are `"` (which a spreadsheet saves as `""""`), `“`, `”`, `〃` and two apostrophes,
+  matched as names are. One that's part of a name, or in a list as in `Laptop;”`, isn't alone in its
+  cell, so it's read as it's written. The rule for a pair of bare marks covers the headings too.
+- Headings are matched as names are, and spaces, hyphens and underscores don't matter in them.
+- A heading or a cell of only spaces or invisible marks is blank. A heading of only hyphens or
+  underscores is filled. Columns before the first filled heading are ignored, as row numbers.
+- A line with only spaces or empty cells is skipped, even above the headings. One with an invisible mark
+  isn't.
+- A file is refused if it has a second row of headings, as when two exports are joined, or repeats a
+  column that's read.
 - A person's rows have to agree on role, team, site and first day, or the file is refused.
 - The catalog is refused if it repeats an item, names a prerequisite that it doesn't list, has a
   circle of prerequisites, or has a wait of 10,000 years or more.
-- Role matters most, then team, then site. Once the role has to be dropped, the hire is compared with
-  people in other jobs, so expect more rare extras.
-- A wider group needn't keep the closer peers. Going from "same role and team" to "same role and site"
-  drops teammates at other sites, so an item that all four of them have can be a rare extra.
-- A pending hire's setup is left out altogether, since it may only be the request, entered early.
-  Their request is checked as it's written.
-- Someone with no items counts as a peer, so an item that five people have, beside two blanks, is
-  only 5 of 7.
-- Setups may hold items that aren't in the catalog. They count as evidence like any other.
-- An item that's both a missing prerequisite and a probable omission is reported once, as the first.
-- "Pending" means that nothing has been ordered, so waits are counted from the day of the check. They
-  add up along prerequisites, even for items that could be ordered side by side.
-- Only requested items are reported as late. For an item to add, the note says when it would arrive.
-- A missing prerequisite is timed as if it were ordered today.
-- "Needed by" names what needs the item directly: the requested items in their order, and then the
-  missing ones. "Waits for" names the slowest direct prerequisite, or in a tie the first listed.
-- Nothing can arrive by a first day that has passed, so all of that request's catalog items are late.
+- A `goes_with` cell lists any of `role`, `team` and `site`, separated and matched as items are. Any
+  other word refuses the file. Prerequisites don't pass marks on, in either direction.
+
+### Names
+- Invisible marks don't matter in a name, and the apostrophes ' ‘ ’ and ʼ are one mark. Accents and
+  other punctuation do matter. The Turkish i and ı count as one letter, since both can be written I.
+- A name is printed as it was first typed, in the catalog, the setups or the requests, in that order.
+  Control characters and direction marks become U+FFFD, but an item's invisible direction marks are left
+  out.
+
+### Peers and findings
+- A blank role, team or site matches nobody, not even another blank.
+- A hire's request is checked as it's written, whatever their early setup has.
+- Someone with no items counts as a peer, and an item that isn't in the catalog counts as evidence.
+- A marked item whose group is too small has "too few peers" if it's requested, or if someone in the
+  group has it and it isn't a missing prerequisite. That counts like any finding. If the whole company is
+  too small, marks change nothing.
+- Waits add up along prerequisites from the day of the check, and a missing prerequisite is timed as if
+  it were ordered then. If the first day has passed, all of a request's catalog items are late.
+
+### The report
+- Requests come in the file's order, and findings by kind and then by item.
+- "Compared with" and "Widened from" describe the request's group. A finding's note begins with its
+  item's group if that's another.
+- The note on an item to add says when it would arrive. "Needed by" names what needs the item directly:
+  the requested items in their order, and then the missing ones. "Waits for" names the slowest direct
+  prerequisite, or in a tie the first listed.
 - The copy hint names the closest setup in the whole company that has one of the rare extras, if at
   least 75% of the items on either list are on both. In a tie, it names the first in the file.
-- Requests are reported in the file's order, and findings by kind and then by item.
-- `--site` goes by the site in a hire's request, even if their early setup has another. A site that's
-  only in such a setup can still be named.
-- The "Left out" line covers the whole company, even with `--site`, and comes after the "Skipped" line.
-- `--help` prints the help as soon as it's reached, whatever follows it, even a repeated option.
-- A suggestion names one role, team or site, and never a combination such as "role;site".
+- The "Checked" line and the choice between exit codes 0 and 1 cover only the checked requests. The
+  "Skipped" line comes next. The "Left out" line and the last two cover the whole company.
+- In the last two lines, the most held item comes first, ties go by item, and people come in the order
+  of their first rows. Each lists 20 at most, and then ends like `; and 2 more.`
+
+### Options
+- `--site` is matched like any name, and goes by the site in a hire's request, even if their early setup
+  has another. It's refused if it's blank, if no row of the requests or the setups has it, or with
+  `--suggest`. A bad row refuses its file, whatever its site.
 - `--suggest` loads its input as the report does, so it too needs `--today` if the local time zone
-  can't be found.
+  can't be found. It then exits with 0, and prints `No suggestions.` if nothing fits.
+- One role, team or site, never a blank or a combination, fits an unmarked catalog item if it has at
+  least `--min-peers` colleagues, and so do all the others together, blanks included. At least `--common`
+  percent of its colleagues must have the item, and at most `--rare` percent of the others.
+- The suggested fit has the fewest exceptions, which are its colleagues without the item plus the others
+  with it. Ties go to role, then team, then site, and then by name.
+- `--help` prints the help as soon as it's reached, whatever follows it, even a repeated option.

@@ -1,16 +1,18 @@
 # hirecheck
 
-Compares each new hire's equipment and account requests with what similar colleagues have. It reports
-probable omissions, rare extras, missing prerequisites and items that can't arrive by the first day,
-each with how many peers have the item and how many were compared.
+Managers often request a new hire's equipment and accounts by copying a veteran's setup, oddities
+included. hirecheck helps the onboarding desk catch that. It compares each request with what similar
+colleagues have, and reports what's probably missing, what's unusual and what can't arrive by the first
+day. It changes no files.
 
-## Running it
+## Checking the requests
+Build the program, and run it on the example's three files:
 
     stet build
     tmp/main --requests example/requests.csv --setups example/setups.csv \
       --catalog example/catalog.csv --today 2027-01-08
 
-The [report](example/report.txt) begins:
+The [report](example/report.txt) has a section for each hire. This is the first:
 
     Priya Nair (Engineer, Platform, Oslo), first day 2027-01-18, in 10 days
       Compared with 6 peers: same role and team.
@@ -22,76 +24,55 @@ The [report](example/report.txt) begins:
       - late               GPU workstation  1 of 6 peers  arrives 2027-01-20, 2 days late
       Possibly copied from Dana Whitfield (Engineer, Platform, Oslo): 9 of 9 items in common.
 
-| Option | Default | Meaning |
-|-|-|-|
-| `--site NAME` | every site | skip the requests for [other sites](#checking-one-site) that have colleagues |
-| `--today DATE` | the local date | the day that orders are placed |
-| `--min-peers N` | 5 | a smaller peer group is widened |
-| `--common PERCENT` | 80 | an item is a probable omission if at least this share of peers have it |
-| `--rare PERCENT` | 20 | an item is a rare extra if at most this share of peers have it |
-| `--suggest` | | print [suggestions for `goes_with`](#suggesting-marks) in place of the report |
+Each finding says how many of the hire's [peers](#who-the-peers-are) have the item, and how many were
+compared. The last line is only a hint at whose setup the rare extras came from.
 
-An option that's given twice is refused, even with the same value.
-
-It exits with 0 if all is clear, 1 if a request has findings or couldn't be compared, 2 if the input
-can't be used, and 3 if the report couldn't be written. It changes no files.
-
-### Checking one site
-`--site NAME` checks that site's requests, and skips those for other sites. A request whose site is
-blank, or is one that no colleague has, is checked whichever site is named. The setup of someone with
-a pending request doesn't count for that. With `--site Lisbon`, the example's report leaves out Priya,
-and ends:
-
-    Checked 2 requests as of 2027-01-08: 1 to look at, with 5 findings.
-    Skipped 1 request for other sites.
-
-The "Checked" line and the choice between exit codes 0 and 1 cover only the checked requests. The
-evidence is the same as without the option: colleagues at other sites can be peers, and skipped hires
-can't. The lines about the setups still cover the whole company, and a bad row still refuses its file,
-whatever its site.
-
-NAME is matched like any name in the files. There's no report, and the exit code is 2, if it's blank,
-if no row of the requests or the setups has that site, or if `--suggest` is given too.
-
-The input can't tell a typo from a new site. So a mistyped site that a colleague shares passes as a
-real one, and a new site's first hires show at every desk.
-
-## The input
-Three UTF-8 CSV files with headings. Columns may come in any order, and others are ignored. In a
-heading, case, spaces, hyphens (-) and underscores don't matter, so `goes-with` and `GoesWith` are both
-`goes_with`. Any other misspelling of it is an ignored column, which leaves every item unmarked.
-
-| File | Columns |
+| Finding | What it means |
 |-|-|
-| `--requests` | `person`, `role`, `team`, `site`, `first_day` (as 2027-01-18), `items` |
-| `--setups` | `person`, `role`, `team`, `site`, `items` |
-| `--catalog` | `item`, `delivery_days`, `prerequisites`, and optionally `goes_with` |
+| missing prerequisite | A requested item needs this one, directly or not, and the request lacks it. |
+| probable omission | At least 80% of the peers have the item, and the request lacks it. |
+| rare extra | The item is requested, and at most 20% of the peers have it. |
+| too few peers | The item [goes with a role, team or site](#items-that-go-with-a-role-team-or-site) that too few colleagues share, so check it by hand. |
+| late | The item is requested, and would arrive after the first day even if it were ordered today. |
+| not in catalog | The item is requested, but the catalog lacks it, so its delivery time is unknown. |
 
-Separate the items in a cell with semicolons or line breaks. In any name, case, extra spaces and
-invisible marks don't matter, and the apostrophes ' ‘ ’ and ʼ are one mark. Accents and other
-punctuation do matter. A person may have several rows, such as one for each item, so **`person` has to
-tell people apart**: use an e-mail address or a staff number if two share a name.
+The report ends with a summary. It then lists any uncatalogued items that colleagues hold, and any
+colleagues with no items, since those may be mistakes in the setups.
 
-**Text under a blank heading refuses a file,** since it may be items that a spreadsheet split off at a
-semicolon. Empty cells are fine there, and columns before the first filled heading are ignored, since
-exports put row numbers in them. Items that spill under a named column, such as `note`, are ignored
-with no warning.
+The program exits with 0 if all is clear, 1 if a request has findings or couldn't be compared, 2 if the
+input can't be used, and 3 if the report couldn't be written.
 
-**A cell that holds only a ditto mark refuses a file,** if it's in one of the columns above. The marks
-are `"` (which a spreadsheet saves as `""""`), `“`, `”`, `〃` and two apostrophes, matched as names are.
-A name that merely contains one, such as `27" monitor`, is fine.
+## The three files
+Each is a UTF-8 CSV file with headings. Columns may come in any order, and other columns are ignored.
+The **requests** say what each new hire is to get:
 
-**Bare ditto marks (") refuse a file in any column,** since CSV takes a pair of them for the quotes
-around one long cell, and a row would be lost. The rule is that a cell is refused if its text holds
-both a line break and the file's separator, and also both begins and ends with one or the other. Other
-cells of several lines are read. The input can't always settle what was meant, so the rule has a limit
-each way:
-- A real list or note of that shape is refused too. Begin or end it with a word.
-- A mark is only recognized if it's alone in its cell. With a space or other text after the first
-  mark, or before the second, the rows can still be read as one, with no warning.
+    person,role,team,site,first_day,items
+    Quinn Berg,Account manager,Sales,Lisbon,2027-01-13,Badge;Chat;Laptop;CRM;Company phone;Standing desk
+    Rui Costa,Engineer,Platform,Lisbon,2027-02-01,Badge;Email;Chat;Laptop;Monitor;VPN;Code repository
 
-## How it decides
-The peers are the first of these groups that has enough people:
+The **setups** say what current colleagues have:
+
+    person,role,team,site,items
+    Erik Lund,Engineer,Platform,Oslo,Badge;Email;Chat;Laptop;Monitor;VPN;Code repository
+    Kemi Obi,Account manager,Sales,Lisbon,Badge;Email;Chat;Laptop;CRM;Headset
+
+The **catalog** says how many calendar days each item takes, counted from when its last prerequisite
+arrives:
+
+    item,delivery_days,prerequisites
+    Email,0,
+    Laptop,5,
+    VPN,1,Laptop
+    Code repository,1,Email;VPN
+
+Separate the items in a cell with semicolons or line breaks. Case and extra spaces don't matter in a
+name. A person may have several rows, such as one for each item.
+
+If a file has a mistake, the program names its line and prints no report. That includes text under a
+blank heading, and a ditto mark in place of a value.
+
+## Who the peers are
+The peers are the first of these groups that has at least five people:
 
 1. same role, team and site
 2. same role and team
@@ -102,134 +83,97 @@ The peers are the first of these groups that has enough people:
 7. same site
 8. the whole company
 
-Nobody with a pending request is a peer. If even the whole company is too small, the report says so,
-and checks only the catalog.
+The report's "Widened from" line gives the sizes of the groups that were too small. If even the whole
+company is too small, the report says so, and the request is only checked against the catalog.
 
-An item's delivery starts when its last prerequisite has arrived, and takes `delivery_days` calendar
-days. Arriving on the first day is on time. A requested item that isn't in the catalog is reported,
-since its delivery time is unknown.
+Nobody with a pending request is a peer, since their setup may only be that request, entered early. The
+summary says how many such setups were left out.
 
-A typo or an empty cell in the setups lowers a count, and so can hide an omission. The checker doesn't
-guess what was meant, but ends the report with each of these lines that has something to list:
-
-    Held by colleagues but not in the catalog: Pager (3); Laptop, VPN (1); VNP (1).
-    Colleagues with no items: Ida; Hal.
-
-They cover the whole company, except the setups of people with pending requests, and change no finding
-or exit code. The number is how many people hold the item. The most held comes first, ties go by item,
-and people come in the order of their first rows. A line lists 20 at most, and then ends like
-`; and 2 more.`
-
-## Items that go with a role, team or site
-Widening can misjudge an item: the first engineer in Lisbon is compared with engineers in Oslo, who
-all have an Oslo badge. To prevent that, mark the item in the catalog's `goes_with` column:
+### Items that go with a role, team or site
+A wider group can misjudge an item: the first engineer in Lisbon is compared with engineers in Oslo, who
+all have an Oslo badge. To prevent that, mark the item in the catalog's optional `goes_with` column:
 
     item,delivery_days,prerequisites,goes_with
     Laptop,3,,
-    Lisbon badge,2,,site
-    Core drive,4,,team
+    Oslo badge,2,,site
     Lab key,1,,role;site
 
-A cell lists any of `role`, `team` and `site`, separated and matched as items are. Any other word, or
-a second such column, refuses the file. Prerequisites don't pass marks on, in either direction.
+A marked item is only judged among people who share those things with the hire. For `site`, its peers
+are the first of groups 1, 3, 5 and 7 that's large enough.
 
-A marked item has its own group: the first of the eight that's large enough and whose name includes
-everything in the cell. For `site`, those are groups 1, 3, 5 and 7. If none is large enough, it's the
-widest of them. Every finding about the item gives that group's counts, and its note begins with the
-group's name unless that's the request's group:
-
-    - probable omission  Lisbon badge  5 of 5 peers  same site; if added, arrives 2027-01-10
-    - too few peers      Core drive    4 of 4 peers  same team; requested
-    - too few peers      Core pager    1 of 4 peers  same team; not requested
-
-If the group is too small, the item is neither an omission nor a rare extra. It's reported as `too few
-peers` if it's requested, or if someone in the group has it and it isn't a missing prerequisite. That
-counts in the summary and the exit code like any finding. "Compared with" and "Widened from" still
-describe the request's group. If the whole company is too small, marks change nothing.
-
-### Suggesting marks
-`--suggest` reads and checks the same three files, prints suggestions in place of the report, and exits
-with 0 if that succeeds. For the example above, it prints:
+To find items that are worth marking, add `--suggest`. For the example, its first line is:
 
     Code repository may go with role: Engineer 6 of 6, others 0 of 5.
-    CRM may go with role: Account manager 5 of 5, others 0 of 6.
-    Headset may go with role: Account manager 4 of 5, others 1 of 6.
-    Monitor may go with role: Engineer 5 of 6, others 1 of 5.
-    VPN may go with role: Engineer 6 of 6, others 0 of 5.
 
-One role, team or site, never a blank, fits an unmarked catalog item if:
-- it has at least `--min-peers` colleagues, and there are at least that many others, blanks included
-- at least `--common` percent of its colleagues have the item, and at most `--rare` percent of the
-  others do
+## Options
+| Option | What it does |
+|-|-|
+| `--today DATE` | Sets the day that orders are placed. The default is the local date. |
+| `--min-peers N` | Sets how many people a group needs. The default is 5. |
+| `--common PERCENT` | Sets the share of peers for a probable omission. The default is 80. |
+| `--rare PERCENT` | Sets the share of peers for a rare extra. The default is 20. |
+| `--site NAME` | Skips the requests for other sites, whose colleagues can still be peers. |
+| `--suggest` | Prints suggestions for `goes_with` in place of the report. |
 
-Each item's line gives the fit with the fewest exceptions: its colleagues without the item, plus the
-others with it. Ties go to role, then team, then site, and then by name. Pending hires aren't counted.
-If nothing fits, it prints `No suggestions.`
+A request whose site is blank, or is one that no colleague has, is checked whichever site is named. With
+`--site Lisbon`, the example's report leaves out Priya, and ends:
 
-## What's proved, and what's tested
-The proofs cover what the checker decides, for any people and catalog items once they've been read.
-Reading the files and printing the report are only tested. The proofs also don't rule out a crash, or
-good input being refused.
+    Checked 2 requests as of 2027-01-08: 1 to look at, with 5 findings.
+    Skipped 1 request for other sites.
 
-Proved about the peers:
-- Each of the eight groups has exactly the colleagues that its name says, and a blank matches nobody.
-- A request's group is the closest one with at least the minimum, and unmarked items are judged in it.
-  It has no other jobs in it while enough colleagues have the hire's role.
-- A marked item's group is the closest large enough one whose people all share what the item goes
-  with, or else the widest such group.
-- Anyone with a pending request is left out of the evidence, and nobody else is. So a request's
-  findings don't depend on `--site`, or on what the other requests ask for.
+[NOTES.md](NOTES.md) has the finer rules.
 
-Proved about the findings:
-- Each finding's two counts are exact for its item's group. No person is counted twice, and no request
-  gets the same finding twice.
-- An item is a rare extra or an omission exactly when it meets the threshold in a group with at least
-  the minimum, except that a missing prerequisite isn't also an omission. With the default options, a
-  requested item that at most one person in such a group has is always a rare extra.
-- An item has "too few peers" exactly when its group is too small, and either it's requested, or
-  someone in the group has it and it isn't a missing prerequisite. If the whole company is too small,
-  the request is "not compared" instead.
-- An item's days, prerequisites and mark are those that were read from its own row. Its wait is its
-  own delivery time plus its slowest prerequisite's wait.
-- A requested item is late exactly when its wait ends after the first day, and "not in catalog" exactly
-  when the catalog lacks it.
-- The missing prerequisites are exactly those that a request needs and lacks, however indirect.
+## Known limits
+- People are matched by `person` alone, so two with one name are taken for one, and Zoe and Zoë for two.
+  A hire's early setup under another spelling then counts as evidence. Use an e-mail address or a staff
+  number if names can't tell people apart.
+- A typo or an empty cell in the setups lowers a count, and so can hide an omission.
+- A hire with no site isn't told of a missing item that goes with the site, unless it's a prerequisite.
+- A request with no items passes if no one item is common among its peers.
+- A wider group needn't keep the closer peers. Group 3 drops teammates at other sites, so an item that
+  all four of them have can be a rare extra.
+- `--site` can't tell a typo from a new site. A mistyped site that a colleague shares passes as a real
+  one, and a new site's first hires show at every desk.
+- A misspelled `goes_with` heading is an ignored column, which leaves every item unmarked.
+- Items that spill into a column with another heading, such as `note`, are ignored with no warning.
+- One bare ditto mark (`"`), with an inch mark ending a cell of a later row, can lose a row with no
+  warning. So can two bare ditto marks, if a space or other text follows the first or precedes the second.
+- A real list or note is refused as ditto marks if it holds both a line break and the file's separator,
+  and also begins and ends with one or the other. Begin or end it with a word.
+- The time grows with requests times setups. Comparing 500 requests with 100,000 colleagues takes about
+  15 seconds and 250 MB. Suggestions for that many take about a second if each has 20 items, and about 6
+  seconds and 1.7 GB if each has 200.
 
-Proved about a run:
-- With `--site`, a request is counted as skipped exactly when its site is another that some colleague
-  has, and every other is checked. So a skipped request is checked by the desk of a site where a
-  colleague works. Without the option, all are checked.
-- If `--site` names a site that's in neither the requests nor the setups, there's no report, and never
-  an exit code of 0 or 1.
-- Each checked request gets its own findings, under the options' thresholds and any `--today`.
+## What's proved, and what's only tested
+The proofs cover what the program decides, for any people and items once they've been read. They don't
+rule out a crash, or good input being refused. These things are proved:
+
+- Each group has exactly the colleagues that its name says, and a blank matches nobody. A request's group
+  is the closest that's large enough. A marked item's is the closest such group that shares what it goes
+  with, or else the widest that does.
+- Exactly the people with pending requests are left out of the evidence. So a request's findings don't
+  depend on `--site`, or on what the other requests ask for.
+- Each of the six kinds of finding is made exactly when its rule applies, and only once. Nothing is an
+  omission or a rare extra on the word of too few peers.
+- Each finding's two counts are exact, and no person is counted twice.
+- An item's wait is its own delivery time plus its slowest prerequisite's wait.
+- A request is skipped exactly when `--site` is given and its site is another that some colleague has, so
+  that site's desk checks it. Every other is checked, under the options' thresholds and any `--today`.
 - After a check, exit code 0 means that every checked request was compared and has no findings, and 1
-  means that at least one wasn't compared, or has some. With `--suggest`, it's never 1.
-- The lists behind "Held by colleagues but not in the catalog" and "Colleagues with no items" have
-  exactly those items and people, once each, and each item's number of holders is exact.
-- Exactly the unmarked catalog items that have a fit get a suggestion. Its four counts are exact and
-  leave out pending hires, and no other fit has fewer exceptions.
+  means that at least one wasn't, or has some. A `--site` that's in neither file never gets 0 or 1.
+- The lists of uncatalogued items and of colleagues with no items are exact before they're printed.
+- Exactly the unmarked catalog items that fit a role, team or site get a suggestion. Its counts are
+  exact, and no other fit has fewer exceptions.
 
-Only tested:
-- Reading the files and options, and finding the local date. That includes that each file is used for
-  what its option says, that every row reaches its person or the catalog, that a `goes_with` cell
-  becomes the right mark, which spellings are the same heading, and that ditto marks, text under a
-  blank heading and repeated options are refused.
-- Which spellings are the same name, in the files or after `--site`. To the proofs, a name that's
-  spelled in two ways is two names. So a hire's own setup can still count as evidence, and can then
-  make a mistyped site pass as a real one.
-- That every checked request and finding is printed, in order, under the right name and with the right
-  counts. The same goes for the suggestions.
-- The rest of the report: arrival dates, days late and other notes, the "Widened from" counts, the copy
-  hint, the "Checked", "Skipped" and "Left out" lines, and sorting the last two lines and cutting them
-  short at 20.
-- Which of two equally good fits is suggested.
-- The exit codes 2 and 3.
+These things are only tested:
 
-Tests run generated companies from CSV text to the report and the suggestions, and compare every
-character with a plain model's. They're small, with up to three requests and five items, and include
-marked items, people with several rows, first days that have passed and reports for one site.
+- Reading the files and options is only tested. That includes refusing bad input, getting each row to its
+  person or item, reading marks and finding the local date.
+- So is which spellings are the same name. To the proofs, a name that's spelled in two ways is two names.
+- So is all the printing: that each request, finding and suggestion appears, in order, with the right
+  names and counts. That includes arrival dates, notes, the copy hint and the summary.
+- So are the choice between two equally good suggestions, and the exit codes 2 and 3.
 
-The time grows with requests times setups. Comparing each of 500 requests with all of 100,000
-colleagues takes about 15 seconds and 250 MB, and 3,000 requests take a minute or more. Suggestions
-for 100,000 colleagues, 2,000 items and 1,000 teams take about a second if each person has 20 items,
-and about 6 seconds and 1.7 GB if each has 200.
+Tests also run small generated companies from CSV text to the report and the suggestions, and compare
+every character with a plain model's. To check it all, run `stet prove --thorough`, and then
+`stet test --thorough --scripts`.

@@ -5,7 +5,7 @@ import ./harness { Files, example, refusal, run_check, two_sites, usual_argument
 
 with scenarios
 
-test "the example gives the suggestions in README.md" {
+test "the example gives its suggestions, of which README.md shows the first" {
   expected = """
     Code repository may go with role: Engineer 6 of 6, others 0 of 5.
     CRM may go with role: Account manager 5 of 5, others 0 of 6.
