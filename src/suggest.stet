@@ -35,6 +35,15 @@ spec fn Fit.is_exact(self, staff: [Setup], item: Name) -> Bool {
       == staff.count(setup => not is_in(setup, @facet, @name) and setup.items.has(item))
 }
 
+// The others are counted by taking the members from the whole company.
+proof fn counts_split(staff: [Setup], facet: Facet, name: Name, item: Name) {
+  claim staff.count(setup => not is_in(setup, facet, name))
+    == staff.size - staff.count(setup => is_in(setup, facet, name))
+  claim staff.count(setup => not is_in(setup, facet, name) and setup.items.has(item))
+    == staff.count(setup => setup.items.has(item))
+      - staff.count(setup => is_in(setup, facet, name) and setup.items.has(item))
+}
+
 fn Fit.is_good(self, policy: Policy) -> Bool {
   claim result
     == (@members >= policy.min_peers
@@ -111,6 +120,10 @@ pub fn best_fits(
       }
 
       fits = good_fits(facet, name, tally, company, catalog, policy)
+      prove every item, fit in fits { fit.is_exact(staff, item) } by {
+        counts_split(staff, facet, name, item)
+      }
+
       prove every item, fit in fits { fit.suits(item, staff, catalog, policy) }
       keep_better(edit best, fits, names)
     }
