@@ -215,24 +215,20 @@ fn own_group(review: Review, finding: Finding) -> Text {
 }
 
 fn note(desk: Desk, request: Request, finding: Finding, dependents: Map<Name, List<Name>>) -> Text {
-  needed_by = dependents.get(finding.item).map(items => {
-    "needed by {items.map(item => desk.names.spelling(item)).join(", ")}"
-  })
-
-  arrives = arrival(desk, request, finding.item)
+  item = finding.item
   match finding.kind {
     :missing_prerequisite => {
-      "{needed_by else panic("something needs a prerequisite")}; if added, {arrives}"
+      "{needed_by(desk, dependents[item])}; if added, {arrival(desk, request, item)}"
     }
-    :omission => "if added, {arrives}"
-    :rare_extra => needed_by else ""
-    :too_few_peers => if request.setup.items.has(finding.item) {
-      "requested"
-    } else {
-      "not requested"
-    }
-    :late | :not_in_catalog => arrives
+    :omission => "if added, {arrival(desk, request, item)}"
+    :rare_extra => if dependents.get(item) is some(items) { needed_by(desk, items) } else { "" }
+    :too_few_peers => if request.setup.items.has(item) { "requested" } else { "not requested" }
+    :late | :not_in_catalog => arrival(desk, request, item)
   }
+}
+
+fn needed_by(desk: Desk, dependents: [Name]) -> Text {
+  "needed by {dependents.map(item => desk.names.spelling(item)).join(", ")}"
 }
 
 fn arrival(desk: Desk, request: Request, item: Name) -> Text {
